@@ -1,0 +1,1 @@
+# files: legacy/order_terminal.py

@@ -1,0 +1,25 @@
+// The old order terminal. terminal.py answers the port by calling legacy/order_terminal.py.
+
+// What a modifier does to the food. A substitution has both `removes` and `adds`.
+pub data Modifier { label: Text, removes: Text? = none, adds: Text? = none }
+
+// A dish, by its name on the menu, with the modifiers that it offers.
+pub data Dish { name: Text, modifiers: List<Modifier> }
+
+// The menu file is wrong, or an order names something that isn't on it.
+pub data MenuError { message: Text }
+
+pub foreign type Menu
+
+pub port OrderTerminal {
+  Menu.parse(json: Str) -> Menu fails MenuError
+  Menu.flag_names(self) readonly -> List<Text>
+  Menu.dishes(self) readonly -> List<Dish>
+  Menu.dish(self, keyed: Str) readonly -> Dish fails MenuError
+
+  // Finds one of a dish's modifiers by its code, its label or an alias.
+  Menu.look_up(self, dish: Str, keyed: Str) readonly -> Modifier fails MenuError
+
+  // The old routine's warnings for the plain dish, and then after each modifier in turn.
+  Menu.flag_history(self, dish: Str, keyed: [Text]) readonly -> List<List<Text>> fails MenuError
+}
