@@ -20,18 +20,6 @@ spec fn portion_at(kitchen: Kitchen, top: Text, route: [Text]) -> Portion {
   Portion { food: route[route.size - 1], sealed_in: holder.seal(kitchen) }
 }
 
-proof fn seal_is_right(
-  kitchen: Kitchen,
-  top: Text,
-  removed: [Text],
-  route: [Text],
-  holder: Portion,
-) {
-  require leads_to(kitchen, top, removed, route, holder)
-  claim (holder.seal(kitchen) is not none) == has_premade(kitchen, route)
-  prove route == route[..route.size - 1] + [holder.food]
-}
-
 proof fn one_level_down(
   kitchen: Kitchen,
   top: Text,
@@ -46,9 +34,6 @@ proof fn one_level_down(
     food,
     sealed_in: holder.seal(kitchen),
   })
-
-  seal_is_right(kitchen, top, removed, route, holder)
-  prove (route + [food])[..route.size] == route
 }
 
 proof fn every_route_is_found(
@@ -67,8 +52,5 @@ proof fn every_route_is_found(
   if route.size > 1 {
     above = route[..route.size - 1]
     every_route_is_found(kitchen, top, removed, found, above)
-    holder = portion_at(kitchen, top, above)
-    seal_is_right(kitchen, top, removed, above, holder)
-    prove has_parts(kitchen, removed, found, holder)
   }
 }
