@@ -1,0 +1,62 @@
+// What an order's modifiers mean for the food: what goes on the plate, and what comes off it.
+import ./kitchen { Kitchen }
+import ./plate
+import ./terminal { Modifier }
+
+pub data Order { dish: Text, modifiers: List<Modifier> = [] }
+
+// The dish, or something that a modifier adds to it, with the foods to take off.
+pub data Helping { food: Text, removed: List<Text> }
+
+// The dish comes first, and then each addition. The sequence of the modifiers makes no difference.
+pub fn Order.helpings(self, kitchen: Kitchen) -> List<Helping> {
+  // The dish and all that's added to it are served, and nothing else is.
+  claim result.size > 0 and result[0].food == @dish
+  claim every modifier in @modifiers {
+    if modifier.adds is some(added) {
+      any helping in result { helping.food == added }
+    }
+  }
+
+  claim every helping in result[1..] {
+    any modifier in @modifiers { modifier.adds == helping.food }
+  }
+
+  // Only what a modifier removes comes off, and all of that comes off the dish.
+  claim every helping in result {
+    every food in helping.removed {
+      any modifier in @modifiers { modifier.removes == food }
+    }
+  }
+
+  claim every modifier in @modifiers {
+    if modifier.removes is some(food) { result[0].removed.has(food) }
+  }
+
+  // A removal that may have been meant for the dish takes nothing off an addition.
+  claim every helping in result[1..] {
+    every route: plate.Route {
+      if plate.remains(kitchen, @dish, [], route) { not helping.removed.has(route[route.size - 1]) }
+    }
+  }
+
+  removed = @modifiers.filter_map(modifier => modifier.removes)
+
+  // "No croutons" can only mean the added salad if the dish has none. But "no cheese" on a sandwich
+  // with cheese fries may mean just the sandwich, so the fries keep their cheese and its warning.
+  in_dish = plate.what_is_left(kitchen, @dish, [])
+  not_in_dish = removed.filter(food => not in_dish.any((portion, _) => portion.food == food))
+
+  var helpings: List<Helping> = [Helping { food: @dish, removed }]
+  for modifier in @modifiers {
+    added = modifier.adds else continue
+
+    // Herb butter that's put in place of butter still has its own.
+    helpings.push(Helping {
+      food: added,
+      removed: not_in_dish.filter(food => modifier.removes != food),
+    })
+  }
+
+  helpings
+}
