@@ -1,0 +1,160 @@
+// Finds the allergens and the missing information on a plate, and where each one comes from.
+import ./kitchen { Equipment, Food, Kitchen }
+import ./order { Helping }
+import ./plate { Route, remains }
+
+// Missing information is traced just as an allergen is, since it may hide one.
+pub type Hazard = allergen(Text) | missing_information
+
+// The last food on the route carries the hazard, or gets it from this equipment.
+pub data Source { hazard: Hazard, route: Route, equipment: Text? }
+
+pub spec fn food_carries(kitchen: Kitchen, name: Text, hazard: Hazard) -> Bool {
+  food = kitchen.foods.get(name) else return hazard is :missing_information
+  match hazard {
+    :allergen(allergen) => food.allergens is some(listed) and listed.has(allergen)
+    :missing_information => food.incomplete or (food.allergens is none and food.parts.size == 0)
+  }
+}
+
+pub spec fn equipment_carries(kitchen: Kitchen, name: Text, hazard: Hazard) -> Bool {
+  shared = kitchen.equipment.get(name) else return hazard is :missing_information
+  match hazard {
+    :allergen(allergen) => shared.allergens is some(listed) and listed.has(allergen)
+    :missing_information => shared.incomplete or shared.allergens is none
+  }
+}
+
+// Whether a food brings a hazard by itself, if `equipment` is none, or else by being cooked on
+// that.
+pub spec fn brings(kitchen: Kitchen, name: Text, equipment: Text?, hazard: Hazard) -> Bool {
+  shared = equipment else return food_carries(kitchen, name, hazard)
+  kitchen.foods.get(name) is some(food)
+    and food.equipment.has(shared)
+    and equipment_carries(kitchen, shared, hazard)
+}
+
+pub spec fn is_in(kitchen: Kitchen, helping: Helping, source: Source) -> Bool {
+  remains(kitchen, helping.food, helping.removed, source.route)
+    and brings(kitchen, source.route[source.route.size - 1], source.equipment, source.hazard)
+}
+
+pub spec fn has_hazard(sources: [Source], hazard: Hazard) -> Bool {
+  any source in sources { source.hazard == hazard }
+}
+
+fn hazards(allergens: [Text], is_complete: Bool) -> List<Hazard> {
+  claim every hazard: Hazard {
+    result.has(hazard) == match hazard {
+      :allergen(allergen) => allergens.has(allergen)
+      :missing_information => not is_complete
+    }
+  }
+
+  var found = List<Hazard>()
+  for allergen in allergens { found.push_unique(:allergen(allergen)) }
+  if not is_complete { found.push(:missing_information) }
+  found
+}
+
+fn food_hazards(food: Food) -> List<Hazard> {
+  is_described = food.allergens is not none or not food.parts.is_empty()
+  hazards(food.allergens else [], is_complete: is_described and not food.incomplete)
+}
+
+fn equipment_hazards(shared: Equipment) -> List<Hazard> {
+  hazards(
+    shared.allergens else [],
+    is_complete: shared.allergens is not none and not shared.incomplete,
+  )
+}
+
+// The hazards of the last food on a route, apart from those of its parts.
+fn sources_at(kitchen: Kitchen, name: Text, route: Route) -> List<Source> {
+  claim every source in result {
+    source.route == route and brings(kitchen, name, source.equipment, source.hazard)
+  }
+
+  claim every source: Source {
+    if brings(kitchen, name, source.equipment, source.hazard) { has_hazard(result, source.hazard) }
+  }
+
+  food = kitchen.foods.get(name) else Food {}
+  var sources = food_hazards(food).map(hazard => Source { hazard, route, equipment: none })
+  for at, equipment in food.equipment {
+    invariant every source in sources {
+      source.route == route and brings(kitchen, name, source.equipment, source.hazard)
+    }
+
+    invariant every hazard: Hazard {
+      if food_carries(kitchen, name, hazard) { has_hazard(sources, hazard) }
+    }
+
+    invariant every hazard: Hazard {
+      every used in food.equipment[..at] {
+        if equipment_carries(kitchen, used, hazard) { has_hazard(sources, hazard) }
+      }
+    }
+
+    shared = kitchen.equipment.get(equipment) else Equipment {}
+    sources.append(equipment_hazards(shared).map(hazard => Source { hazard, route, equipment }))
+  }
+
+  sources
+}
+
+fn sources_in_helping(kitchen: Kitchen, helping: Helping) -> List<Source> {
+  claim every source: Source {
+    if is_in(kitchen, helping, source) { has_hazard(result, source.hazard) }
+  }
+
+  claim every source in result { is_in(kitchen, helping, source) }
+
+  left = plate.what_is_left(kitchen, helping.food, helping.removed)
+  var sources = List<Source>()
+  for portion, route in left {
+    invariant every source in sources { is_in(kitchen, helping, source) }
+    invariant every source: Source {
+      every done, _ in left {
+        if not _rest.has(done) and brings(kitchen, done.food, source.equipment, source.hazard) {
+          has_hazard(sources, source.hazard)
+        }
+      }
+    }
+
+    sources.append(sources_at(kitchen, portion.food, route))
+  }
+
+  sources
+}
+
+pub fn sources_in(kitchen: Kitchen, helpings: [Helping]) -> List<Source> {
+  // A hazard stays as long as any remaining food, or equipment that it's cooked on, carries it.
+  claim every source: Source {
+    every helping in helpings {
+      if is_in(kitchen, helping, source) { has_hazard(result, source.hazard) }
+    }
+  }
+
+  // Every source that's given is on the plate, and carries its hazard.
+  claim every source in result {
+    any helping in helpings { is_in(kitchen, helping, source) }
+  }
+
+  var sources = List<Source>()
+  for at, helping in helpings {
+    invariant every source in sources {
+      any served in helpings { is_in(kitchen, served, source) }
+    }
+
+    invariant every source: Source {
+      every done in helpings[..at] {
+        if is_in(kitchen, done, source) { has_hazard(sources, source.hazard) }
+      }
+    }
+
+    sources.append(sources_in_helping(kitchen, helping))
+  }
+
+  sources
+}
