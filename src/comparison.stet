@@ -1,0 +1,112 @@
+// Sets an order's new warnings beside the old routine's, and beside the plain dish's.
+import ./hazards { Hazard, Source, has_hazard, sources_in }
+import ./kitchen { Kitchen }
+import ./order { Order }
+
+// What became of one allergen's warning.
+pub table Verdict | is_warning: Bool {
+  kept            | true
+  added           | true   // The plain dish doesn't have it.
+  restored        | true   // The old routine had it, and wrongly removed it.
+  missed          | true   // The old routine never had it.
+  unconfirmed     | true   // It has no known source, but missing information may hide one.
+  removed         | false  // It left with its last source.
+  dropped         | false  // The old routine has it, but nothing carries it.
+  absent          | false
+}
+
+// The old routine's flags for the plain dish, and then after each modifier in turn.
+pub type History = List<List<Text>> where it.size > 0
+
+type OldFlag = is_set | was_cleared | never_set
+
+fn old_flag(history: History, allergen: Text) -> OldFlag {
+  if history[history.size - 1].has(allergen) { return :is_set }
+  if history.any(flags => flags.has(allergen)) { :was_cleared } else { :never_set }
+}
+
+table verdict(
+  is_carried: Bool,
+  is_complete: Bool,
+  flag: OldFlag,
+  is_in_plain_dish: Bool,
+) -> Verdict {
+  true  | _     | :is_set      | true  => :kept
+  true  | _     | :is_set      | false => :added
+  true  | _     | :was_cleared | _     => :restored
+  true  | _     | :never_set   | _     => :missed
+  false | false | :never_set   | false => :absent
+  false | false | _            | _     => :unconfirmed
+  false | true  | :is_set      | _     => :dropped
+  false | true  | _            | true  => :removed
+  false | true  | _            | false => :absent
+}
+
+pub type Comparison {
+  pub readonly order: Order,
+  pub readonly history: History,
+  pub readonly sources: List<Source>,
+  pub readonly plain_sources: List<Source>,
+}
+
+pub fn Comparison.of(kitchen: Kitchen, order: Order, history: History) -> Comparison {
+  // The old flags have no say in what's found.
+  claim result.sources == sources_in(kitchen, order.helpings(kitchen))
+  claim result.plain_sources == sources_in(kitchen, Order { dish: order.dish }.helpings(kitchen))
+  claim result.order == order and result.history == history
+
+  Comparison {
+    order,
+    history,
+    sources: sources_in(kitchen, order.helpings(kitchen)),
+    plain_sources: sources_in(kitchen, Order { dish: order.dish }.helpings(kitchen)),
+  }
+}
+
+fn carries(sources: [Source], hazard: Hazard) -> Bool {
+  sources.any(source => source.hazard == hazard)
+}
+
+pub fn Comparison.is_complete(self) -> Bool {
+  claim result == not has_hazard(@sources, :missing_information)
+
+  not carries(@sources, :missing_information)
+}
+
+pub fn Comparison.old_flags(self) -> [Text] { @history[@history.size - 1] }
+
+pub fn Comparison.verdict(self, allergen: Text) -> Verdict {
+  spec is_carried = has_hazard(@sources, :allergen(allergen))
+  spec is_flagged = @history[@history.size - 1].has(allergen)
+  spec was_flagged = any flags in @history { flags.has(allergen) }
+
+  // Whatever the old routine says, an allergen that's on the plate is warned of.
+  claim if is_carried { result.is_warning }
+
+  // With full information, nothing else is. Without it, no warning is lifted.
+  claim result.is_warning
+    == (is_carried
+      or (has_hazard(@sources, :missing_information)
+        and (was_flagged or has_hazard(@plain_sources, :allergen(allergen)))))
+
+  // The old routine is blamed for just the warnings that it wrongly removed or never had.
+  claim (result is :restored) == (is_carried and was_flagged and not is_flagged)
+  claim (result is :missed) == (is_carried and not was_flagged)
+
+  hazard = Hazard.allergen(allergen)
+  verdict(
+    carries(@sources, hazard),
+    @is_complete(),
+    old_flag(@history, allergen),
+    carries(@plain_sources, hazard),
+  )
+}
+
+// The label of the last modifier that set or cleared this flag in the old routine.
+pub fn Comparison.last_flipped_by(self, allergen: Text) -> Text? {
+  for at, modifier in reverse @order.modifiers {
+    if @history[at].has(allergen) != @history[at + 1].has(allergen) { return modifier.label }
+  }
+
+  none
+}
