@@ -102,6 +102,29 @@ pub fn Comparison.verdict(self, allergen: Text) -> Verdict {
   )
 }
 
+// Every allergen that either routine mentions for this order or its plain dish, sorted.
+pub fn Comparison.allergens(self) -> List<Text> {
+  claim every source in @sources {
+    if source.hazard is :allergen(allergen) { result.has(allergen) }
+  }
+
+  var names = Set<Text>()
+  for flags in @history { names.extend(flags) }
+  for source in @plain_sources {
+    if source.hazard is :allergen(allergen) { names.add(allergen) }
+  }
+
+  for at, source in @sources {
+    invariant every done in @sources[..at] {
+      if done.hazard is :allergen(allergen) { names.has(allergen) }
+    }
+
+    if source.hazard is :allergen(allergen) { names.add(allergen) }
+  }
+
+  names.keys().sorted()
+}
+
 // The label of the last modifier that set or cleared this flag in the old routine.
 pub fn Comparison.last_flipped_by(self, allergen: Text) -> Text? {
   for at, modifier in reverse @order.modifiers {
