@@ -1,0 +1,99 @@
+// These tests run the real main on a simulated machine, with the real Python.
+import server/scenarios { CommandResult, run_command }
+import ./samples
+
+fn with_diner(scene: fn()) {
+  files: List<(Str, [u8])> = [
+    ("menu", samples.menu_json),
+    ("kitchen", samples.kitchen_json),
+    ("empty", "\{}"),
+    ("bare", `{"allergens": ["milk"], "foods": {}}`),
+  ]
+  scenarios.run(main, autostart: false, files: files, scene)
+}
+
+fn allergens(arguments: Str) -> CommandResult {
+  run_command("{arguments} --menu menu --kitchen kitchen")
+}
+
+fn refused(message: Str) -> CommandResult {
+  CommandResult { exit_code: 2, stderr: "allergens: {message}\n" }
+}
+
+test "taking the cheese off leaves the milk in the sauce" with scenarios {
+  stdout = """
+    chicken sandwich + no cheese
+      old: egg, gluten, mustard, sesame
+      new: egg, gluten, milk, mustard, sesame
+      egg: kept
+        from chicken sandwich > garlic sauce (premade) > mayonnaise (premade) > egg yolk
+      gluten: kept
+        from chicken sandwich > sesame bun
+      milk: WRONGLY REMOVED by the old routine
+        from chicken sandwich > garlic sauce (premade) > butter
+        the old flag was cleared by "no cheese"
+      mustard: kept
+        from chicken sandwich > garlic sauce (premade) > mayonnaise (premade) > dijon
+      sesame: kept
+        from chicken sandwich > sesame bun
+
+    """
+  with_diner(() => {
+    expect allergens("order 'Chicken Sandwich' '86 cheese'") == CommandResult { stdout }
+  })
+}
+
+test "butter only leaves the premade sauce with the sauce" with scenarios {
+  with_diner(() => {
+    stuck = allergens("order 'chicken sandwich' NOCHZ NOBTR")
+    expect stuck.exit_code == 1
+    expect stuck.stdout.lines()[2..4] == [
+      "  new: egg, gluten, milk, mustard, sesame",
+      `  "no butter" CAN'T REMOVE butter from garlic sauce, which is premade`,
+    ]
+
+    freed = allergens("order 'chicken sandwich' NOCHZ NOBTR NOSAU")
+    expect freed.exit_code == 0 and freed.stdout.lines()[2] == "  new: gluten, sesame"
+  })
+}
+
+test "missing information makes the result incomplete" with scenarios {
+  stdout = """
+    tofu bowl + no peanuts
+      old: soy
+      new: peanut?, soy (INCOMPLETE)
+      INCOMPLETE, so there may be other allergens
+        information is missing for tofu bowl > chili crisp
+      peanut: unconfirmed, as the missing information may hide a source
+        "no peanuts" took away tofu bowl > peanuts
+        the old flag was cleared by "no peanuts"
+      soy: kept
+        from tofu bowl > tofu
+        from tofu bowl > chili crisp
+
+    """
+  with_diner(() => {
+    expect allergens("order 'tofu bowl' NONUT") == CommandResult { exit_code: 1, stdout }
+    expect allergens("order 'tofu bowl' NONUT mild").exit_code == 0
+  })
+}
+
+test "an order that isn't on the menu gets no answer" with scenarios {
+  with_diner(() => {
+    expect allergens("order pie") == refused(`there's no dish called "pie"`)
+    expect allergens("order 'tofu bowl' dry") == refused(`tofu bowl has no modifier "dry"`)
+  })
+}
+
+test "a bad file is named" with scenarios {
+  with_diner(() => {
+    expect run_command("order a --menu x --kitchen kitchen")
+      == refused(`"x": no such file or folder`)
+    expect run_command("order a --menu empty --kitchen kitchen")
+      == refused("empty: flags has to be a list of names")
+    expect run_command("order a --menu menu --kitchen empty")
+      == refused(`empty: "allergens": is needed`)
+    expect run_command("order a --menu menu --kitchen bare")
+      == refused(`bare: the menu has "egg", which isn't listed in "allergens"`)
+  })
+}
