@@ -1,4 +1,5 @@
 // allergens order DISH [MODIFIER...] --menu FILE --kitchen FILE
+// allergens compare [DISH...] [--differences] --menu FILE --kitchen FILE
 //
 // Exits with 1 if the answer needs someone's attention, and with 2 if there's no answer.
 import cli
@@ -8,6 +9,7 @@ import ./kitchen { Kitchen }
 import ./removals
 import ./report
 import ./restaurant { Restaurant }
+import ./survey { Tally }
 import ./terminal { Menu }
 
 // Works out a customized dish's allergens from its recipes, beside the old terminal's answer.
@@ -19,6 +21,13 @@ data Options {
 
 type Command =
   | order(dish: Text, modifiers: List<Text>)  // show one order's warnings, with their sources
+  | compare(dishes: List<Text>, Compare)  // try single and paired modifiers, on all dishes or these
+
+data Compare {
+  differences: Bool,  // list only the orders where the routines differ, or that are incomplete
+}
+
+Compare is cli.Cli
 
 Options is cli.Cli {
   menu as "--menu FILE", kitchen as "--kitchen FILE", command as "COMMAND"
@@ -44,10 +53,35 @@ fn show_order(restaurant: Restaurant, dish: Str, keyed: [Text]) -> Outcome {
   if is_stuck or not comparison.is_complete() { :needs_attention } else { :all_is_well }
 }
 
+fn compare_dishes(restaurant: Restaurant, keyed: [Text], options: Compare) -> Outcome {
+  dishes = if keyed.is_empty() {
+    restaurant.menu.dishes()
+  } else {
+    keyed.map(key => restaurant.menu.dish(key))
+  }
+
+  var tally = Tally {}
+  io.with_stdout(print => {
+    for dish in dishes {
+      survey.each_comparison(restaurant, dish, comparison => {
+        has_trouble = tally.add(comparison)
+        if has_trouble or not options.differences {
+          print(report.describe(restaurant.kitchen, comparison, :changed_warnings) + "\n")
+        }
+      })
+    }
+
+    print(tally.summary())
+  })
+
+  if tally.has_danger() { :needs_attention } else { :all_is_well }
+}
+
 fn run(options: Options) -> Outcome {
   restaurant = open_restaurant(options)
   match options.command {
     :order(dish, modifiers) => show_order(restaurant, dish, modifiers)
+    :compare(dishes, compare) => compare_dishes(restaurant, dishes, compare)
   }
 }
 

@@ -97,3 +97,82 @@ test "a bad file is named" with scenarios {
       == refused(`bare: the menu has "egg", which isn't listed in "allergens"`)
   })
 }
+
+fn headings(output: Str) -> List<Text> {
+  output.lines()
+    .filter(line => not line.is_empty() and not line.starts_with(" "))
+    .map(line => "{line}")
+}
+
+test "compare tries a dish plain, with each modifier and with each pair" with scenarios {
+  with_diner(() => {
+    result = allergens("compare 'tofu bowl'")
+    expect result.exit_code == 1
+    expect headings(result.stdout) == [
+      "tofu bowl",
+      "tofu bowl + no peanuts",
+      "tofu bowl + no chili crisp",
+      "tofu bowl + no peanuts + no chili crisp",
+      "4 orders compared",
+    ]
+  })
+}
+
+test "a pair is listed in both sequences only if the old routine tells them apart" with scenarios {
+  with_diner(() => {
+    listed = headings(allergens("compare 'chicken sandwich'").stdout)
+    expect listed.has("chicken sandwich + no cheese + add pesto")
+    expect listed.has("chicken sandwich + add pesto + no cheese")
+    expect listed.has("chicken sandwich + no cheese + no sauce")
+    expect not listed.has("chicken sandwich + no sauce + no cheese")
+  })
+}
+
+test "--differences leaves out the orders that agree, and still counts them" with scenarios {
+  with_diner(() => {
+    expect headings(allergens("compare 'tofu bowl' --differences").stdout)
+      == ["tofu bowl", "tofu bowl + no peanuts", "4 orders compared"]
+    expect allergens("compare --differences").stdout.lines().last_items(5) == [
+      "37 orders compared",
+      "  19 where the old routine wrongly removed a warning",
+      "  11 where it missed one",
+      "  0 where it gave one that nothing carries",
+      "  2 incomplete",
+    ]
+  })
+}
+
+test "a needless old warning is a difference, but not a danger" with scenarios {
+  stdout = """
+    rice
+      old: soy
+      new: none
+      soy: dropped, as nothing that's left carries it
+        the old flag is on the dish's menu entry
+
+    1 order compared
+      0 where the old routine wrongly removed a warning
+      0 where it missed one
+      1 where it gave one that nothing carries
+      0 incomplete
+
+    """
+  with_diner(() => {
+    scenarios.write_file("menu", `{"flags": ["soy"], "dishes": {"rice": {"flags": ["soy"]}}}`)
+    expect allergens("compare --differences") == CommandResult { stdout }
+  })
+}
+
+test "a wrongly removed warning or a missed one is a danger by itself" with scenarios {
+  with_diner(() => {
+    expect allergens("compare 'chicken sandwich'").exit_code == 1
+    scenarios.write_file("menu", `{"flags": [], "dishes": {"tofu": {"flags": []}}}`)
+    expect allergens("compare").exit_code == 1
+  })
+}
+
+test "compare prints nothing if any dish isn't on the menu" with scenarios {
+  with_diner(() => {
+    expect allergens("compare 'tofu bowl' pie") == refused(`there's no dish called "pie"`)
+  })
+}
