@@ -50,10 +50,10 @@ pub fn Tally.has_danger(self) -> Bool { @restored > 0 or @missed > 0 or @incompl
 pub fn Tally.summary(self) -> Text {
   """
     {@orders.with_noun("order", "orders")} compared
-      {@restored} where the old routine wrongly removed a warning
-      {@missed} where it missed one
-      {@dropped} where it gave one that nothing carries
-      {@incomplete} incomplete
+      {@restored.with_commas()} where the old routine wrongly removed a warning
+      {@missed.with_commas()} where it missed one
+      {@dropped.with_commas()} where it gave one that nothing carries
+      {@incomplete.with_commas()} incomplete
 
     """
 }

@@ -1,0 +1,53 @@
+#!/usr/bin/env python3
+"""Runs the built program, $PROGRAM, on a very large menu and on a very deep recipe."""
+
+import json
+import os
+import subprocess
+from pathlib import Path
+
+
+def run(dishes, modifiers, foods, *arguments):
+    menu = {"flags": ["milk"], "modifiers": modifiers, "dishes": dishes}
+    Path("menu.json").write_text(json.dumps(menu))
+    Path("kitchen.json").write_text(json.dumps({"allergens": ["milk"], "foods": foods}))
+    command = [os.environ["PROGRAM"], *arguments, "--menu", "menu.json", "--kitchen", "kitchen.json"]
+    done = subprocess.run(command, capture_output=True, text=True, timeout=300)
+    assert done.stderr == "", done.stderr
+    return done.returncode, done.stdout.splitlines()
+
+
+def large_menu(dish_count=100, topping_count=30):
+    """Every topping has milk, and so has the sauce. Each modifier wrongly clears it."""
+    toppings = [f"topping {number}" for number in range(topping_count)]
+    modifiers = {name: {"label": f"no {name}", "remove": name, "minus": ["milk"]} for name in toppings}
+    dishes = {f"dish {number}": {"flags": ["milk"], "modifiers": toppings} for number in range(dish_count)}
+    foods = {name: {"allergens": ["milk"]} for name in toppings}
+    foods["sauce"] = {"premade": True, "parts": toppings[:3]}
+    foods |= {name: {"premade": False, "parts": [*toppings, "sauce"]} for name in dishes}
+
+    code, lines = run(dishes, modifiers, foods, "compare")
+    modified = dish_count * topping_count * (topping_count + 1) // 2
+    assert code == 1
+    assert lines[-5:-3] == [
+        f"{modified + dish_count:,} orders compared",
+        f"  {modified:,} where the old routine wrongly removed a warning",
+    ], lines[-5:]
+
+
+def deep_recipe(depth=1000):
+    """Each level has two recipes that share the next two, so there are 2**depth routes to the milk."""
+    foods = {f"{side}{depth}": {"allergens": ["milk"]} for side in "ab"}
+    for level in range(depth):
+        for side in "ab":
+            foods[f"{side}{level}"] = {"premade": False, "parts": [f"a{level + 1}", f"b{level + 1}"]}
+    modifiers = {"NO": {"label": "no a", "remove": f"a{depth}", "minus": ["milk"]}}
+
+    code, lines = run({"a0": {"flags": ["milk"], "modifiers": ["NO"]}}, modifiers, foods, "order", "a0", "NO")
+    route = " > ".join([*(f"a{level}" for level in range(depth)), f"b{depth}"])
+    assert code == 0
+    assert lines[2:5] == ["  new: milk", "  milk: WRONGLY REMOVED by the old routine", f"    from {route}"]
+
+
+large_menu()
+deep_recipe()
