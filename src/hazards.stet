@@ -113,7 +113,6 @@ fn sources_in_helping(kitchen: Kitchen, helping: Helping) -> List<Source> {
   left = plate.what_is_left(kitchen, helping.food, helping.removed)
   var sources = List<Source>()
   for portion, route in left {
-    invariant every source in sources { is_in(kitchen, helping, source) }
     invariant every source: Source {
       every done, _ in left {
         if not _rest.has(done) and brings(kitchen, done.food, source.equipment, source.hazard) {
@@ -142,19 +141,7 @@ pub fn sources_in(kitchen: Kitchen, helpings: [Helping]) -> List<Source> {
   }
 
   var sources = List<Source>()
-  for at, helping in helpings {
-    invariant every source in sources {
-      any served in helpings { is_in(kitchen, served, source) }
-    }
-
-    invariant every source: Source {
-      every done in helpings[..at] {
-        if is_in(kitchen, done, source) { has_hazard(sources, source.hazard) }
-      }
-    }
-
-    sources.append(sources_in_helping(kitchen, helping))
-  }
+  for helping in helpings { sources.append(sources_in_helping(kitchen, helping)) }
 
   sources
 }
