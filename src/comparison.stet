@@ -104,25 +104,31 @@ pub fn Comparison.verdict(self, allergen: Text) -> Verdict {
 
 // Every allergen that either routine mentions for this order or its plain dish, sorted.
 pub fn Comparison.allergens(self) -> List<Text> {
-  claim every source in @sources {
-    if source.hazard is :allergen(allergen) { result.has(allergen) }
+  claim every allergen: Text {
+    result.has(allergen)
+      == (has_hazard(@sources, :allergen(allergen))
+        or has_hazard(@plain_sources, :allergen(allergen))
+        or any flags in @history { flags.has(allergen) })
   }
+
+  // The report and the counts only ask about these, so no other may have anything to say.
+  claim every allergen: Text { result.has(allergen) or @verdict(allergen) is :absent }
 
   var names = Set<Text>()
   for flags in @history { names.extend(flags) }
-  for source in @plain_sources {
-    if source.hazard is :allergen(allergen) { names.add(allergen) }
-  }
-
-  for at, source in @sources {
-    invariant every done in @sources[..at] {
-      if done.hazard is :allergen(allergen) { names.has(allergen) }
-    }
-
-    if source.hazard is :allergen(allergen) { names.add(allergen) }
-  }
-
+  add_allergens(edit names, @plain_sources)
+  add_allergens(edit names, @sources)
   names.keys().sorted()
+}
+
+fn add_allergens(edit names: Set<Text>, sources: [Source]) {
+  claim every allergen: Text {
+    names.has(allergen) == ((old names).has(allergen) or has_hazard(sources, :allergen(allergen)))
+  }
+
+  for source in sources {
+    if source.hazard is :allergen(allergen) { names.add(allergen) }
+  }
 }
 
 // The label of the last modifier that set or cleared this flag in the old routine.

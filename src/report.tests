@@ -64,3 +64,31 @@ test "a food that's added back is pointed out, and its source is listed once" {
 test "a name can't forge a line" {
   expect described("pie\n  new: none", [], [[]]).lines()[0] == "pie\u{fffd}  new: none"
 }
+
+test "a warning that only the plain dish had is still shown while information is missing" {
+  expect described("tofu bowl", [no("peanuts")], [["soy"], ["soy"]]) == """
+    tofu bowl + no peanuts
+      old: soy
+      new: peanut?, soy (INCOMPLETE)
+      INCOMPLETE, so there may be other allergens
+        information is missing for tofu bowl > chili crisp
+      peanut: unconfirmed, as the missing information may hide a source
+        "no peanuts" took away tofu bowl > peanuts
+
+    """
+}
+
+test "so is one that only the old routine had, even for just one modifier" {
+  history: History = [["soy"], ["egg", "soy"], ["soy"]]
+  expect described("chili crisp", [extra("rice"), no("yolk")], history) == """
+    chili crisp + add rice + no yolk
+      old: soy
+      new: egg?, soy (INCOMPLETE)
+      "no yolk" finds no yolk to remove
+      INCOMPLETE, so there may be other allergens
+        information is missing for chili crisp
+      egg: unconfirmed, as the missing information may hide a source
+        the old flag was cleared by "no yolk"
+
+    """
+}
