@@ -57,6 +57,17 @@ test "butter only leaves the premade sauce with the sauce" with scenarios {
   })
 }
 
+test "every modifier of a long order counts" with scenarios {
+  with_diner(() => {
+    expect allergens("order 'chicken sandwich' NOCHZ PESTO NOSAU GFBUN NOBTR").stdout.lines()[..3]
+      == [
+        "chicken sandwich + no cheese + add pesto + no sauce + gluten-free bun + no butter",
+        "  old: egg, tree nuts",
+        "  new: egg, milk, tree nuts",
+      ]
+  })
+}
+
 test "missing information makes the result incomplete" with scenarios {
   stdout = """
     tofu bowl + no peanuts

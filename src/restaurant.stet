@@ -14,6 +14,35 @@ pub fn Restaurant.new(take menu: Menu, take kitchen: Kitchen) -> Restaurant {
 
 // Compares one order, with its dish and modifiers spelled as a server would key them in.
 pub fn Restaurant.compare(self, keyed_dish: Str, keyed: [Text]) -> Comparison {
+  // The order that's worked out is the one that was keyed in: the menu's answer for the dish, and
+  // its answer for each modifier, in the same sequence and with none left out.
+  claim if succeeds {
+    last Menu.dish(_, asked) returned found
+      and asked == keyed_dish
+      and found.name == result.order.dish
+  }
+
+  claim before Menu.look_up(_, name, _) { last Menu.dish returned found and found.name == name }
+  claim if succeeds {
+    Menu.look_up.calls.size == keyed.size
+      and result.order.modifiers.size == keyed.size
+      and every at, call in Menu.look_up.calls {
+        call.args.keyed == keyed[at] and call.result == result.order.modifiers[at]
+      }
+  }
+
+  // The old routine is asked about that same order.
+  claim if succeeds {
+    last Menu.flag_history(_, name, keys) returned history
+      and name == result.order.dish
+      and keys == keyed
+      and history == result.history
+  }
+
+  claim if succeeds {
+    result == Comparison.of(@kitchen, result.order, result.history)
+  }
+
   dish = @menu.dish(keyed_dish).name
   modifiers = keyed.map(key => @menu.look_up(dish, key))
   history = History.of(@menu.flag_history(dish, keyed)) else panic("a history has the plain dish")

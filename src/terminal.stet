@@ -22,4 +22,5 @@ pub port OrderTerminal {
 
   // The old routine's warnings for the plain dish, and then after each modifier in turn.
   Menu.flag_history(self, dish: Str, keyed: [Text]) readonly -> List<List<Text>> fails MenuError
+    guarded claim if succeeds { result.size == keyed.size + 1 }
 }
