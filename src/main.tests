@@ -1,5 +1,7 @@
 // These tests run the real main on a simulated machine, with the real Python.
 import server/scenarios { CommandResult, run_command }
+import ./cafe { Cafe, Code }
+import ./model { Ticket }
 import ./samples
 
 fn with_diner(scene: fn()) {
@@ -185,5 +187,25 @@ test "a wrongly removed warning or a missed one is a danger by itself" with scen
 test "compare prints nothing if any dish isn't on the menu" with scenarios {
   with_diner(() => {
     expect allergens("compare 'tofu bowl' pie") == refused(`there's no dish called "pie"`)
+  })
+}
+
+fn with_cafe(generated: Cafe, scene: fn()) {
+  menu = generated.menu_file()
+  kitchen = generated.kitchen_file()
+  scenarios.run(main, autostart: false, files: [("menu", menu), ("kitchen", kitchen)], scene)
+}
+
+type Codes = List<Code> where it.size <= 8
+
+test "order prints just what a plain model does" (generated: Cafe, codes: Codes) with scenarios {
+  with_cafe(generated, () => {
+    for dish in cafe.dishes {
+      for count in 0..=codes.size {
+        keyed = codes[..count].map(code => code.name).join(" ")
+        expect allergens("order {dish.name} {keyed}")
+          == Ticket { cafe: generated, dish, codes: codes[..count] }.answer()
+      }
+    }
   })
 }

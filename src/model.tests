@@ -1,0 +1,254 @@
+// What the program should print for a generated cafe. This is written from the README and the
+// notes, and shares no code with the program: it unfolds every route, and works out the old flags
+// for itself.
+import server/scenarios { CommandResult }
+import ./cafe { Allergen, Cafe, Code, Food }
+
+type Route = List<Food>
+
+fn end_of(route: Route) -> Food { route[route.size - 1] }
+
+// The outermost premade recipe around the food at the end of a route.
+fn seal(cafe: Cafe, route: Route) -> Food? {
+  route[..route.size - 1].first_where(food => cafe.is_premade(food))
+}
+
+fn all_routes(cafe: Cafe, route: Route, removed: [Food]) -> List<Route> {
+  var routes: List<Route> = [route]
+  for part in cafe.parts(end_of(route)) {
+    if route.any(food => cafe.is_premade(food)) or not removed.has(part) {
+      routes.append(all_routes(cafe, route + [part], removed))
+    }
+  }
+
+  routes
+}
+
+// A shortest route to each food: once if it's loose, and once for each seal.
+fn shown_routes(cafe: Cafe, top: Food, removed: [Food]) -> List<Route> {
+  var shown = List<Route>()
+  for route in all_routes(cafe, [top], removed).sorted_by(route => route.size) {
+    if not shown.any(
+      other => end_of(other) == end_of(route) and seal(cafe, other) == seal(cafe, route)
+    ) {
+      shown.push(route)
+    }
+  }
+
+  shown
+}
+
+fn contains(cafe: Cafe, top: Food, food: Food) -> Bool {
+  all_routes(cafe, [top], []).any(route => end_of(route) == food)
+}
+
+// Where a route's last food gets an allergen from, or with none, where its information is missing.
+fn places(cafe: Cafe, route: Route, allergen: Allergen?) -> List<Text> {
+  food = end_of(route)
+  label = cafe.entry(food).label
+  path = route
+    .map(step => if cafe.is_premade(step) { "{step.name} (premade)" } else { "{step.name}" })
+    .join(" > ")
+
+  var found = List<Text>()
+  is_unknown =
+    label is :partly_known | :has_no_entry or (label is :blank and cafe.parts(food).is_empty())
+  if (if allergen is some(one) { label.allergens.has(one) } else { is_unknown }) {
+    found.push(path)
+  }
+
+  for equipment in cafe.equipment(food) {
+    if (if allergen is some(one) { equipment.allergens.has(one) } else { not equipment.is_known }) {
+      found.push("{path} > shared {equipment.name}")
+    }
+  }
+
+  found
+}
+
+data Serving { food: Food, removed: List<Food> }
+
+pub data Ticket { cafe: Cafe, dish: Food, codes: List<Code> }
+
+fn Ticket.servings(self) -> List<Serving> {
+  removed = @codes.filter_map(code => @cafe.change(code).removes)
+  var servings: List<Serving> = [Serving { food: @dish, removed }]
+  for code in @codes {
+    change = @cafe.change(code)
+    food = change.adds else continue
+    servings.push(Serving {
+      food,
+      removed: removed.filter(off => change.removes != off and not contains(@cafe, @dish, off)),
+    })
+  }
+
+  servings
+}
+
+fn once_each(lines: [Text]) -> List<Text> {
+  var kept = List<Text>()
+  for line in lines { kept.push_unique(line) }
+  kept
+}
+
+fn Ticket.places(self, allergen: Allergen?) -> List<Text> {
+  once_each(
+    @servings()
+      .flat_map(serving => shown_routes(@cafe, serving.food, serving.removed))
+      .flat_map(route => places(@cafe, route, allergen))
+  )
+}
+
+fn Ticket.is_incomplete(self) -> Bool { not @places(none).is_empty() }
+
+fn quoted(code: Code) -> Text { "\"change {code.name}\"" }
+
+// What the old routine did with one flag, and the modifier that changed it last.
+data OldFlag { is_set: Bool, was_ever_set: Bool, changed_by: Code? = none }
+
+fn Ticket.old_flag(self, allergen: Allergen) -> OldFlag {
+  at_first = @cafe.flags[Int(allergen)]
+  var flag = OldFlag { is_set: at_first, was_ever_set: at_first }
+  for code in @codes {
+    change = @cafe.change(code)
+    is_set = change.sets() == allergen or (flag.is_set and not change.minus[Int(allergen)])
+    if is_set != flag.is_set {
+      flag = OldFlag { is_set, was_ever_set: true, changed_by: code }
+    }
+  }
+
+  flag
+}
+
+fn Ticket.old_flags(self) -> List<Text> {
+  Allergen.all.filter(allergen => @old_flag(allergen).is_set).map(allergen => "{allergen.name}")
+}
+
+fn Ticket.old_flag_lines(self, allergen: Allergen) -> List<Text> {
+  flag = @old_flag(allergen)
+  if flag.changed_by is some(code) {
+    return ["the old flag was {if flag.is_set { "set" } else { "cleared" }} by {quoted(code)}"]
+  }
+
+  if flag.is_set { ["the old flag is on the dish's menu entry"] } else { [] }
+}
+
+fn Ticket.took_away_lines(self, allergen: Allergen) -> List<Text> {
+  var lines = List<Text>()
+  for serving in @servings() {
+    for route in shown_routes(@cafe, serving.food, []) {
+      // Nothing that's left has the allergen, so the route was cut, at its first removed food.
+      for place in places(@cafe, route, allergen) {
+        cut = route[1..].first_where(food => serving.removed.has(food))
+          else panic("it's still there")
+        code =
+          @codes.first_where(code => @cafe.change(code).removes == cut) else panic("no remover")
+        lines.push("{quoted(code)} took away {place}")
+      }
+    }
+  }
+
+  once_each(lines)
+}
+
+fn Ticket.removal_lines(self) -> List<Text> {
+  var lines = List<Text>()
+  for code in @codes {
+    change = @cafe.change(code)
+    food = change.removes else continue
+    if not @servings().any(serving => contains(@cafe, serving.food, food)) {
+      lines.push("{quoted(code)} finds no {food.name} to remove")
+    }
+
+    cannot = "{quoted(code)} CAN'T REMOVE {food.name}"
+    for at, serving in @servings() {
+      if at > 0 and change.adds == serving.food { continue }
+      for route in shown_routes(@cafe, serving.food, serving.removed) {
+        if end_of(route) != food { continue }
+        lines.push(match seal(@cafe, route) {
+          some(recipe) => "{cannot} from {recipe.name}, which is premade"
+          none if at > 0 => "{cannot}, as the order also adds {serving.food.name}"
+          none => "{cannot}, which is the dish itself"
+        })
+      }
+    }
+  }
+
+  once_each(lines)
+}
+
+// An allergen's name on the "new:" line, its heading and the lines below that.
+data Paragraph { warning: Text?, heading: Text, details: List<Text> }
+
+fn Ticket.paragraph(self, allergen: Allergen) -> Paragraph? {
+  sources = @places(allergen).map(place => "from {place}")
+  flag = @old_flag(allergen)
+  is_in_plain_dish = not Ticket { ..self, codes: [] }.places(allergen).is_empty()
+
+  if not sources.is_empty() {
+    warning = "{allergen.name}"
+    if flag.is_set {
+      heading = if is_in_plain_dish { "kept" } else { "added" }
+      return Paragraph { warning, heading, details: sources }
+    }
+
+    heading = if flag.was_ever_set { "WRONGLY REMOVED" } else { "MISSED" }
+    details = sources + @old_flag_lines(allergen)
+    return Paragraph { warning, heading: "{heading} by the old routine", details }
+  }
+
+  losses = @took_away_lines(allergen)
+  if @is_incomplete() and (flag.was_ever_set or is_in_plain_dish) {
+    Paragraph {
+      warning: "{allergen.name}?",
+      heading: "unconfirmed, as the missing information may hide a source",
+      details: losses + @old_flag_lines(allergen),
+    }
+  } else if flag.is_set {
+    Paragraph {
+      warning: none,
+      heading: "dropped, as nothing that's left carries it",
+      details: losses + @old_flag_lines(allergen),
+    }
+  } else if is_in_plain_dish {
+    Paragraph { warning: none, heading: "removed", details: losses }
+  } else {
+    none
+  }
+}
+
+fn listed(names: [Text], if_empty: Str) -> Text {
+  if names.is_empty() { if_empty } else { names.join(", ") }
+}
+
+fn Ticket.report(self) -> Text {
+  var text = "{@dish.name}"
+  for code in @codes { text.add(" + change {code.name}") }
+  text.add("\n  old: {listed(@old_flags(), "none")}\n")
+
+  warnings = Allergen.all.filter_map(allergen => @paragraph(allergen)?.warning)
+  text.add(
+    if @is_incomplete() {
+      "  new: {listed(warnings, "not known")} (INCOMPLETE)\n"
+    } else {
+      "  new: {listed(warnings, "none")}\n"
+    }
+  )
+
+  for line in @removal_lines() { text.add("  {line}\n") }
+  if @is_incomplete() { text.add("  INCOMPLETE, so there may be other allergens\n") }
+  for place in @places(none) { text.add("    information is missing for {place}\n") }
+
+  for allergen in Allergen.all {
+    paragraph = @paragraph(allergen) else continue
+    text.add("  {allergen.name}: {paragraph.heading}\n")
+    for line in paragraph.details { text.add("    {line}\n") }
+  }
+
+  text
+}
+
+pub fn Ticket.answer(self) -> CommandResult {
+  is_stuck = @removal_lines().any(line => line.contains("CAN'T REMOVE"))
+  CommandResult { exit_code: if is_stuck or @is_incomplete() { 1 } else { 0 }, stdout: @report() }
+}
