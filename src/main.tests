@@ -209,3 +209,13 @@ test "order prints just what a plain model does" (generated: Cafe, codes: Codes)
     }
   })
 }
+
+test "compare prints just what a plain model does" (generated: Cafe) with scenarios {
+  with_cafe(generated, () => {
+    expect allergens("compare") == model.survey(generated, cafe.dishes, is_differences_only: false)
+    expect allergens("compare sauce burger --differences")
+      == model.survey(generated, [:sauce, :burger], is_differences_only: true)
+    expect allergens("compare sauce")
+      == model.survey(generated, [:sauce], is_differences_only: false)
+  })
+}

@@ -1,6 +1,7 @@
 // What the program should print for a generated cafe. This is written from the README and the
 // notes, and shares no code with the program: it unfolds every route, and works out the old flags
 // for itself.
+import arrays
 import server/scenarios { CommandResult }
 import ./cafe { Allergen, Cafe, Code, Food }
 
@@ -221,7 +222,7 @@ fn listed(names: [Text], if_empty: Str) -> Text {
   if names.is_empty() { if_empty } else { names.join(", ") }
 }
 
-fn Ticket.report(self) -> Text {
+fn Ticket.report(self, shows_kept: Bool) -> Text {
   var text = "{@dish.name}"
   for code in @codes { text.add(" + change {code.name}") }
   text.add("\n  old: {listed(@old_flags(), "none")}\n")
@@ -241,6 +242,7 @@ fn Ticket.report(self) -> Text {
 
   for allergen in Allergen.all {
     paragraph = @paragraph(allergen) else continue
+    if paragraph.heading == "kept" and not shows_kept { continue }
     text.add("  {allergen.name}: {paragraph.heading}\n")
     for line in paragraph.details { text.add("    {line}\n") }
   }
@@ -250,5 +252,50 @@ fn Ticket.report(self) -> Text {
 
 pub fn Ticket.answer(self) -> CommandResult {
   is_stuck = @removal_lines().any(line => line.contains("CAN'T REMOVE"))
-  CommandResult { exit_code: if is_stuck or @is_incomplete() { 1 } else { 0 }, stdout: @report() }
+  CommandResult {
+    exit_code: if is_stuck or @is_incomplete() { 1 } else { 0 },
+    stdout: @report(shows_kept: true),
+  }
+}
+
+// The plain dish, each modifier and each pair.
+fn tickets(cafe: Cafe, dish: Food) -> List<Ticket> {
+  plain = Ticket { cafe, dish, codes: [] }
+  var all = [plain] + Code.all.map(code => Ticket { ..plain, codes: [code] })
+  for first in Code.all {
+    for second in Code.all.filter(code => Int(code) > Int(first)) {
+      forward = Ticket { ..plain, codes: [first, second] }
+      backward = Ticket { ..plain, codes: [second, first] }
+      all.push(forward)
+      if backward.old_flags() != forward.old_flags() { all.push(backward) }
+    }
+  }
+
+  all
+}
+
+// The counts are read off the reports, so the two can't disagree.
+pub fn survey(cafe: Cafe, dishes: [Food], is_differences_only: Bool) -> CommandResult {
+  reports =
+    dishes.flat_map(dish => tickets(cafe, dish)).map(ticket => ticket.report(shows_kept: false))
+  troubles = ["WRONGLY REMOVED", "MISSED", "dropped", "INCOMPLETE"]
+  [restored, missed, dropped, incomplete] =
+    arrays.map(troubles, trouble => reports.count(report => report.contains(trouble)))
+
+  var stdout = ""
+  for report in reports {
+    if not is_differences_only or troubles.any(trouble => report.contains(trouble)) {
+      stdout.add("{report}\n")
+    }
+  }
+
+  stdout.add("""
+    {reports.size} orders compared
+      {restored} where the old routine wrongly removed a warning
+      {missed} where it missed one
+      {dropped} where it gave one that nothing carries
+      {incomplete} incomplete
+
+    """)
+  CommandResult { exit_code: if restored + missed + incomplete > 0 { 1 } else { 0 }, stdout }
 }
