@@ -43,6 +43,16 @@ pub spec fn has_hazard(sources: [Source], hazard: Hazard) -> Bool {
   any source in sources { source.hazard == hazard }
 }
 
+// Whether a source names this food, along with this equipment, as the carrier of a hazard.
+pub spec fn has_carrier(sources: [Source], food: Text, equipment: Text?, hazard: Hazard) -> Bool {
+  any source in sources {
+    source.route.size > 0
+      and source.route[source.route.size - 1] == food
+      and source.equipment == equipment
+      and source.hazard == hazard
+  }
+}
+
 fn hazards(allergens: [Text], is_complete: Bool) -> List<Hazard> {
   claim every hazard: Hazard {
     result.has(hazard) == match hazard {
@@ -76,7 +86,9 @@ fn sources_at(kitchen: Kitchen, name: Text, route: Route) -> List<Source> {
   }
 
   claim every source: Source {
-    if brings(kitchen, name, source.equipment, source.hazard) { has_hazard(result, source.hazard) }
+    if brings(kitchen, name, source.equipment, source.hazard) {
+      result.has(Source { ..source, route })
+    }
   }
 
   food = kitchen.foods.get(name) else Food {}
@@ -87,12 +99,16 @@ fn sources_at(kitchen: Kitchen, name: Text, route: Route) -> List<Source> {
     }
 
     invariant every hazard: Hazard {
-      if food_carries(kitchen, name, hazard) { has_hazard(sources, hazard) }
+      if food_carries(kitchen, name, hazard) {
+        sources.has(Source { hazard, route, equipment: none })
+      }
     }
 
     invariant every hazard: Hazard {
       every used in food.equipment[..at] {
-        if equipment_carries(kitchen, used, hazard) { has_hazard(sources, hazard) }
+        if equipment_carries(kitchen, used, hazard) {
+          sources.has(Source { hazard, route, equipment: used })
+        }
       }
     }
 
@@ -105,7 +121,9 @@ fn sources_at(kitchen: Kitchen, name: Text, route: Route) -> List<Source> {
 
 fn sources_in_helping(kitchen: Kitchen, helping: Helping) -> List<Source> {
   claim every source: Source {
-    if is_in(kitchen, helping, source) { has_hazard(result, source.hazard) }
+    if is_in(kitchen, helping, source) {
+      has_carrier(result, source.route[source.route.size - 1], source.equipment, source.hazard)
+    }
   }
 
   claim every source in result { is_in(kitchen, helping, source) }
@@ -116,7 +134,7 @@ fn sources_in_helping(kitchen: Kitchen, helping: Helping) -> List<Source> {
     invariant every source: Source {
       every done, _ in left {
         if not _rest.has(done) and brings(kitchen, done.food, source.equipment, source.hazard) {
-          has_hazard(sources, source.hazard)
+          has_carrier(sources, done.food, source.equipment, source.hazard)
         }
       }
     }
@@ -132,6 +150,15 @@ pub fn sources_in(kitchen: Kitchen, helpings: [Helping]) -> List<Source> {
   claim every source: Source {
     every helping in helpings {
       if is_in(kitchen, helping, source) { has_hazard(result, source.hazard) }
+    }
+  }
+
+  // Each food that carries it is named, and so is each piece of equipment, not just the first.
+  claim every source: Source {
+    every helping in helpings {
+      if is_in(kitchen, helping, source) {
+        has_carrier(result, source.route[source.route.size - 1], source.equipment, source.hazard)
+      }
     }
   }
 
