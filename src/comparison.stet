@@ -3,6 +3,8 @@ import ./hazards { Hazard, Source, has_hazard, sources_in }
 import ./kitchen { Kitchen }
 import ./order { Order }
 
+part proofs/comparison
+
 // What became of one allergen's warning.
 pub table Verdict | is_warning: Bool {
   kept            | true
@@ -75,10 +77,14 @@ pub fn Comparison.is_complete(self) -> Bool {
 
 pub fn Comparison.old_flags(self) -> [Text] { @history[@history.size - 1] }
 
+pub spec fn Comparison.was_flagged(self, allergen: Text) -> Bool {
+  any flags in @history { flags.has(allergen) }
+}
+
 pub fn Comparison.verdict(self, allergen: Text) -> Verdict {
   spec is_carried = has_hazard(@sources, :allergen(allergen))
   spec is_flagged = @history[@history.size - 1].has(allergen)
-  spec was_flagged = any flags in @history { flags.has(allergen) }
+  spec was_flagged = @was_flagged(allergen)
 
   // Whatever the old routine says, an allergen that's on the plate is warned of.
   claim if is_carried { result.is_warning }
@@ -88,6 +94,9 @@ pub fn Comparison.verdict(self, allergen: Text) -> Verdict {
     == (is_carried
       or (has_hazard(@sources, :missing_information)
         and (was_flagged or has_hazard(@plain_sources, :allergen(allergen)))))
+
+  // A warning is put in doubt only if it has no known source.
+  claim (result is :unconfirmed) == (result.is_warning and not is_carried)
 
   // The old routine is blamed for just the warnings that it wrongly removed or never had.
   claim (result is :restored) == (is_carried and was_flagged and not is_flagged)
@@ -102,13 +111,43 @@ pub fn Comparison.verdict(self, allergen: Text) -> Verdict {
   )
 }
 
+pub spec fn has_same_modifiers(one: Order, other: Order) -> Bool {
+  one.dish == other.dish
+    and every modifier in one.modifiers { other.modifiers.has(modifier) }
+    and every modifier in other.modifiers { one.modifiers.has(modifier) }
+}
+
+// The warnings don't depend on the sequence of the modifiers, or on one being keyed in twice.
+pub proof fn sequence_is_ignored(
+  kitchen: Kitchen,
+  one: Comparison,
+  other: Comparison,
+  allergen: Text,
+) {
+  require one == Comparison.of(kitchen, one.order, one.history)
+  require other == Comparison.of(kitchen, other.order, other.history)
+  require has_same_modifiers(one.order, other.order)
+
+  // The old routine raises the same flags in any sequence, though it may end with different ones.
+  require one.was_flagged(allergen) == other.was_flagged(allergen)
+
+  claim one.is_complete() == other.is_complete()
+  claim one.verdict(allergen).is_warning == other.verdict(allergen).is_warning
+  claim (one.verdict(allergen) is :unconfirmed) == (other.verdict(allergen) is :unconfirmed)
+
+  hazard_is_in_both(kitchen, one.order, other.order, :missing_information)
+  hazard_is_in_both(kitchen, other.order, one.order, :missing_information)
+  hazard_is_in_both(kitchen, one.order, other.order, :allergen(allergen))
+  hazard_is_in_both(kitchen, other.order, one.order, :allergen(allergen))
+}
+
 // Every allergen that either routine mentions for this order or its plain dish, sorted.
 pub fn Comparison.allergens(self) -> List<Text> {
   claim every allergen: Text {
     result.has(allergen)
       == (has_hazard(@sources, :allergen(allergen))
         or has_hazard(@plain_sources, :allergen(allergen))
-        or any flags in @history { flags.has(allergen) })
+        or @was_flagged(allergen))
   }
 
   // The report and the counts only ask about these, so no other may have anything to say.

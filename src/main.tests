@@ -219,3 +219,16 @@ test "compare prints just what a plain model does" (generated: Cafe) with scenar
       == model.survey(generated, [:sauce], is_differences_only: false)
   })
 }
+
+// The proof of this takes for granted that the Python raises the same flags in any sequence.
+test "the new warnings are the same in any sequence" (generated: Cafe, codes: Codes)
+    with scenarios {
+  with_cafe(generated, () => {
+    new_lines = [codes, codes.reversed(), codes.sorted_by(code => Int(code))].map(sequence => {
+      keyed = sequence.map(code => code.name).join(" ")
+      "{allergens("order burger {keyed}").stdout.lines()[2]}"
+    })
+
+    expect new_lines.all(line => line.starts_with("  new: ") and line == new_lines[0])
+  })
+}

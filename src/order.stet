@@ -8,18 +8,42 @@ pub data Order { dish: Text, modifiers: List<Modifier> = [] }
 // The dish, or something that a modifier adds to it, with the foods to take off.
 pub data Helping { food: Text, removed: List<Text> }
 
+pub spec fn Order.removes(self, food: Text) -> Bool {
+  any modifier in @modifiers { modifier.removes == food }
+}
+
+// Whether the dish has this food at any depth, before anything is taken off.
+pub spec fn Order.dish_has(self, kitchen: Kitchen, food: Text) -> Bool {
+  any route: plate.Route {
+    plate.remains(kitchen, @dish, [], route) and route[route.size - 1] == food
+  }
+}
+
+// Whether a helping is what this modifier adds, less the removals that can only have meant it.
+pub spec fn Order.is_addition(
+  self,
+  kitchen: Kitchen,
+  modifier: Modifier,
+  helping: Helping,
+) -> Bool {
+  modifier.adds == helping.food and every food: Text {
+    helping.removed.has(food)
+      == (@removes(food) and not @dish_has(kitchen, food) and modifier.removes != food)
+  }
+}
+
 // The dish comes first, and then each addition. The sequence of the modifiers makes no difference.
 pub fn Order.helpings(self, kitchen: Kitchen) -> List<Helping> {
   // The dish and all that's added to it are served, and nothing else is.
   claim result.size > 0 and result[0].food == @dish
   claim every modifier in @modifiers {
-    if modifier.adds is some(added) {
-      any helping in result { helping.food == added }
+    if modifier.adds is not none {
+      any helping in result[1..] { @is_addition(kitchen, modifier, helping) }
     }
   }
 
   claim every helping in result[1..] {
-    any modifier in @modifiers { modifier.adds == helping.food }
+    any modifier in @modifiers { @is_addition(kitchen, modifier, helping) }
   }
 
   // Only what a modifier removes comes off, and all of that comes off the dish.
@@ -48,7 +72,21 @@ pub fn Order.helpings(self, kitchen: Kitchen) -> List<Helping> {
   not_in_dish = removed.filter(food => not in_dish.any((portion, _) => portion.food == food))
 
   var helpings: List<Helping> = [Helping { food: @dish, removed }]
-  for modifier in @modifiers {
+  prove every food: Text {
+    not_in_dish.has(food) == (@removes(food) and not @dish_has(kitchen, food))
+  }
+
+  for at, modifier in @modifiers {
+    invariant every done in @modifiers[..at] {
+      if done.adds is not none {
+        any helping in helpings[1..] { @is_addition(kitchen, done, helping) }
+      }
+    }
+
+    invariant every helping in helpings[1..] {
+      any done in @modifiers { @is_addition(kitchen, done, helping) }
+    }
+
     added = modifier.adds else continue
 
     // Herb butter that's put in place of butter still has its own.
@@ -56,6 +94,8 @@ pub fn Order.helpings(self, kitchen: Kitchen) -> List<Helping> {
       food: added,
       removed: not_in_dish.filter(food => modifier.removes != food),
     })
+
+    prove @is_addition(kitchen, modifier, helpings[helpings.size - 1])
   }
 
   helpings

@@ -1,0 +1,55 @@
+// Why the sequence of the modifiers doesn't matter: each helping of one order has a twin in the
+// other, with the same foods taken off, and so with the same routes left.
+part of comparison
+
+import ../plate
+
+spec fn is_twin(one: order.Helping, other: order.Helping) -> Bool {
+  one.food == other.food and every food: Text { one.removed.has(food) == other.removed.has(food) }
+}
+
+proof fn remains_in_twin(
+  kitchen: Kitchen,
+  one: order.Helping,
+  other: order.Helping,
+  route: [Text],
+) {
+  require is_twin(one, other), plate.remains(kitchen, one.food, one.removed, route)
+  claim plate.remains(kitchen, other.food, other.removed, route)
+
+  if route.size > 1 {
+    remains_in_twin(kitchen, one, other, route[..route.size - 1])
+  }
+}
+
+proof fn hazard_is_in_both(kitchen: Kitchen, one: Order, other: Order, hazard: Hazard) {
+  require has_same_modifiers(one, other)
+  require sources_in(kitchen, one.helpings(kitchen)) returns _
+  require sources_in(kitchen, other.helpings(kitchen)) returns _
+  claim if has_hazard(sources_in(kitchen, one.helpings(kitchen)), hazard) {
+    has_hazard(sources_in(kitchen, other.helpings(kitchen)), hazard)
+  }
+
+  ones = one.helpings(kitchen)
+  others = other.helpings(kitchen)
+  prove is_twin(ones[0], others[0])
+  prove every helping in ones[1..] {
+    any twin in others[1..] { is_twin(helping, twin) }
+  }
+
+  prove every helping in ones {
+    any twin in others { is_twin(helping, twin) }
+  }
+
+  prove every source in sources_in(kitchen, ones) {
+    every helping in ones {
+      every twin in others {
+        if is_twin(helping, twin) and hazards.is_in(kitchen, helping, source) {
+          hazards.is_in(kitchen, twin, source)
+        }
+      }
+    }
+  } by {
+    remains_in_twin(kitchen, helping, twin, source.route)
+  }
+}
