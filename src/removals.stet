@@ -2,7 +2,8 @@
 import ./hazards { Source, sources_in }
 import ./kitchen { Kitchen }
 import ./order { Helping, Order }
-import ./plate { Route }
+import ./plate { Portion, Route }
+import ./terminal { Modifier }
 
 // A source that would be on the plate, but for the modifier with this label.
 pub data Loss { source: Source, label: Text }
@@ -38,35 +39,105 @@ pub data Snag { label: Text, food: Text, obstacle: Obstacle }
 // Whether the customer still gets a food that they asked to go without.
 pub fn Snag.leaves_food(self) -> Bool { @obstacle is not :not_in_order }
 
+// Whether a helping still has this food, at any depth.
+pub spec fn is_left(kitchen: Kitchen, helping: Helping, food: Text) -> Bool {
+  any route: Route {
+    plate.remains(kitchen, helping.food, helping.removed, route) and route[route.size - 1] == food
+  }
+}
+
+// Whether the food that a modifier removes is still served, other than in its own substitute.
+pub spec fn is_stuck(kitchen: Kitchen, helpings: [Helping], modifier: Modifier) -> Bool {
+  modifier.removes is some(food) and any at, helping in helpings {
+    is_left(kitchen, helping, food) and (at == 0 or modifier.adds != helping.food)
+  }
+}
+
+pub spec fn is_about(snag: Snag, modifier: Modifier) -> Bool {
+  snag.label == modifier.label and modifier.removes == snag.food
+}
+
 pub fn snags(kitchen: Kitchen, order: Order) -> List<Snag> {
+  // Nobody is served a food that they asked to go without, unless they're told.
+  claim every modifier in order.modifiers {
+    if is_stuck(kitchen, order.helpings(kitchen), modifier) {
+      any snag in result {
+        is_about(snag, modifier) and snag.obstacle is not :not_in_order
+      }
+    }
+  }
+
+  // And they're only told that if it's true.
+  claim every snag in result {
+    any modifier in order.modifiers {
+      is_about(snag, modifier)
+        and (snag.obstacle is :not_in_order or is_stuck(kitchen, order.helpings(kitchen), modifier))
+    }
+  }
+
   helpings = order.helpings(kitchen)
   left = helpings.map(helping => plate.what_is_left(kitchen, helping.food, helping.removed))
   whole = helpings.map(helping => plate.what_is_left(kitchen, helping.food, []))
 
   var found = Set<Snag>()
-  for modifier in order.modifiers {
+  for at, modifier in order.modifiers {
+    invariant every done in order.modifiers[..at] {
+      if is_stuck(kitchen, helpings, done) {
+        any snag in found { is_about(snag, done) and snag.obstacle is not :not_in_order }
+      }
+    }
+
+    invariant every snag in found {
+      any done in order.modifiers {
+        is_about(snag, done)
+          and (snag.obstacle is :not_in_order or is_stuck(kitchen, helpings, done))
+      }
+    }
+
     food = modifier.removes else continue
     if not whole.any(portions => portions.any((portion, _) => portion.food == food)) {
       found.add(Snag { label: modifier.label, food, obstacle: :not_in_order })
     }
 
-    for at, helping in helpings {
-      is_addition = at > 0
-
-      // Whoever asks for herb butter in place of butter expects butter in it.
-      if is_addition and modifier.adds == helping.food { continue }
-      for portion, _ in left[at] {
-        if portion.food != food { continue }
-        obstacle: Obstacle = match portion.sealed_in {
-          some(recipe) => :in_premade(recipe)
-          none if is_addition => :in_addition(helping.food)
-          none => :is_the_dish
-        }
-
-        found.add(Snag { label: modifier.label, food, obstacle })
-      }
+    obstacles = obstacles_to(modifier, helpings, left)
+    prove is_stuck(kitchen, helpings, modifier) == (obstacles.size > 0)
+    found.extend(obstacles.map(obstacle => Snag { label: modifier.label, food, obstacle }))
+    prove if obstacles.size > 0 {
+      found.has(Snag { label: modifier.label, food, obstacle: obstacles[0] })
     }
   }
 
   found.into_list()
+}
+
+// What keeps the food that a modifier removes on the plate. `left` is what's left of each helping.
+fn obstacles_to(
+  modifier: Modifier,
+  helpings: [Helping],
+  left: [Map<Portion, Route>],
+) -> List<Obstacle> {
+  require left.size == helpings.size
+  claim not result.has(:not_in_order)
+  claim (result.size > 0) == any at, helping in helpings {
+    (at == 0 or modifier.adds != helping.food)
+      and any portion, _ in left[at] { modifier.removes == portion.food }
+  }
+
+  var obstacles = List<Obstacle>()
+  for at, helping in helpings {
+    is_addition = at > 0
+
+    // Whoever asks for herb butter in place of butter expects butter in it.
+    if is_addition and modifier.adds == helping.food { continue }
+    for portion, _ in left[at] {
+      if modifier.removes != portion.food { continue }
+      obstacles.push(match portion.sealed_in {
+        some(recipe) => :in_premade(recipe)
+        none if is_addition => :in_addition(helping.food)
+        none => :is_the_dish
+      })
+    }
+  }
+
+  obstacles
 }
