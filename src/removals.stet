@@ -1,30 +1,88 @@
 // Explains what an order's removals did, and what they couldn't do. No warning depends on this.
-import ./hazards { Source, sources_in }
+import ./hazards { Hazard, Source, has_hazard, is_in, sources_in }
 import ./kitchen { Kitchen }
 import ./order { Helping, Order }
 import ./plate { Portion, Route }
 import ./terminal { Modifier }
 
+part proofs/removals
+
 // A source that would be on the plate, but for the modifier with this label.
 pub data Loss { source: Source, label: Text }
 
-pub fn losses(kitchen: Kitchen, order: Order) -> List<Loss> {
-  var found = List<Loss>()
-  for helping in order.helpings(kitchen) {
-    if helping.removed.is_empty() { continue }
-    for source in sources_in(kitchen, [Helping { food: helping.food, removed: [] }]) {
-      food = first_taken_off(kitchen, source.route, helping.removed) else continue
-      modifier = order.modifiers.first_where(modifier => modifier.removes == food)
-        else panic("only a modifier removes a food")
-      found.push(Loss { source, label: modifier.label })
+pub spec fn has_loss(losses: [Loss], hazard: Hazard) -> Bool {
+  any loss in losses { loss.source.hazard == hazard }
+}
+
+// Whether the source was in this helping and no longer is, and the modifier that's named removes a
+// food on its route.
+pub spec fn is_lost(kitchen: Kitchen, order: Order, helping: Helping, loss: Loss) -> Bool {
+  is_in(kitchen, Helping { food: helping.food, removed: [] }, loss.source)
+    and not is_in(kitchen, helping, loss.source)
+    and any modifier in order.modifiers {
+      modifier.label == loss.label
+        and modifier.removes is some(food)
+        and loss.source.route.has(food)
     }
+}
+
+pub fn losses(kitchen: Kitchen, order: Order) -> List<Loss> {
+  // Nothing is said to have been taken away unless it was.
+  claim every loss in result {
+    any helping in order.helpings(kitchen) { is_lost(kitchen, order, helping, loss) }
+  }
+
+  // A hazard doesn't leave the plate without an explanation.
+  claim every helping in order.helpings(kitchen) {
+    every source: Source {
+      if is_in(kitchen, Helping { food: helping.food, removed: [] }, source) {
+        has_loss(result, source.hazard) or is_served(kitchen, helping, source.hazard)
+      }
+    }
+  }
+
+  order.helpings(kitchen).flat_map(helping => losses_in(kitchen, order, helping))
+}
+
+pub spec fn is_served(kitchen: Kitchen, helping: Helping, hazard: Hazard) -> Bool {
+  any source: Source { source.hazard == hazard and is_in(kitchen, helping, source) }
+}
+
+fn losses_in(kitchen: Kitchen, order: Order, helping: Helping) -> List<Loss> {
+  claim every loss in result { is_lost(kitchen, order, helping, loss) }
+  claim every source: Source {
+    if is_in(kitchen, Helping { food: helping.food, removed: [] }, source) {
+      has_loss(result, source.hazard) or is_served(kitchen, helping, source.hazard)
+    }
+  }
+
+  if helping.removed.is_empty() { return [] }
+  whole = sources_in(kitchen, [Helping { food: helping.food, removed: [] }])
+  var found = List<Loss>()
+  for at, source in whole {
+    invariant every loss in found { is_lost(kitchen, order, helping, loss) }
+    invariant every done in whole[..at] {
+      has_loss(found, done.hazard) or is_in(kitchen, helping, done)
+    }
+
+    proof remains_if_uncut(kitchen, helping.food, helping.removed, source.route)
+    food = first_taken_off(kitchen, source.route, helping.removed) else continue
+    modifier = order.modifiers.first_where(modifier => modifier.removes == food)
+      else panic("only a modifier removes a food")
+    found.push(Loss { source, label: modifier.label })
   }
 
   found
 }
 
 fn first_taken_off(kitchen: Kitchen, route: Route, removed: [Text]) -> Text? {
+  claim (result is none) == is_uncut(kitchen, removed, route)
+  claim if result is some(food) { route.has(food) }
+
   for at in 1..route.size {
+    invariant every above in 1..at { not removed.has(route[above]) }
+    invariant not plate.has_premade(kitchen, route[..at - 1])
+
     if kitchen.is_premade(route[at - 1]) { return none }
     if removed.has(route[at]) { return route[at] }
   }
