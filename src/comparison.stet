@@ -83,6 +83,7 @@ pub spec fn Comparison.was_flagged(self, allergen: Text) -> Bool {
 
 pub fn Comparison.verdict(self, allergen: Text) -> Verdict {
   spec is_carried = has_hazard(@sources, :allergen(allergen))
+  spec is_in_plain_dish = has_hazard(@plain_sources, :allergen(allergen))
   spec is_flagged = @history[@history.size - 1].has(allergen)
   spec was_flagged = @was_flagged(allergen)
 
@@ -92,11 +93,18 @@ pub fn Comparison.verdict(self, allergen: Text) -> Verdict {
   // With full information, nothing else is. Without it, no warning is lifted.
   claim result.is_warning
     == (is_carried
-      or (has_hazard(@sources, :missing_information)
-        and (was_flagged or has_hazard(@plain_sources, :allergen(allergen)))))
+      or (has_hazard(@sources, :missing_information) and (was_flagged or is_in_plain_dish)))
 
   // A warning is put in doubt only if it has no known source.
   claim (result is :unconfirmed) == (result.is_warning and not is_carried)
+
+  // A warning is only said to be gone if nothing carries it and no information is missing.
+  spec is_gone = not is_carried and not has_hazard(@sources, :missing_information)
+  claim (result is :dropped) == (is_gone and is_flagged)
+  claim (result is :removed) == (is_gone and not is_flagged and is_in_plain_dish)
+
+  // `compare` leaves out a warning that's kept, so it mustn't be one that changed.
+  claim (result is :kept) == (is_carried and is_flagged and is_in_plain_dish)
 
   // The old routine is blamed for just the warnings that it wrongly removed or never had.
   claim (result is :restored) == (is_carried and was_flagged and not is_flagged)

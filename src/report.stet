@@ -1,7 +1,7 @@
 // Puts a comparison into words.
 import printf
 import ./comparison { Comparison, Verdict }
-import ./hazards { Hazard, Source }
+import ./hazards { Hazard, Source, has_hazard }
 import ./kitchen { Kitchen }
 import ./removals { Loss, Snag }
 
@@ -46,15 +46,52 @@ fn listed(names: [Text]) -> Text {
   if names.is_empty() { "none" } else { names.join(", ") }
 }
 
-fn new_warnings(comparison: Comparison) -> Text {
-  names = comparison.allergens()
+// The names on the "new:" line.
+fn warning_names(comparison: Comparison) -> List<Text> {
+  // Whatever is on the plate is named, with no question mark.
+  claim every source in comparison.sources {
+    if source.hazard is :allergen(allergen) { result.has(allergen) }
+  }
+
+  // While information is missing, so is all that the plain dish or the old routine had, with one.
+  claim every allergen: Text {
+    if has_hazard(comparison.sources, :missing_information)
+        and not has_hazard(comparison.sources, :allergen(allergen))
+        and (has_hazard(comparison.plain_sources, :allergen(allergen))
+          or comparison.was_flagged(allergen)) {
+      result.has("{allergen}?")
+    }
+  }
+
+  // Nothing else is named.
+  claim every name in result {
+    has_hazard(comparison.sources, :allergen(name)) or any allergen in comparison.allergens() {
+      comparison.verdict(allergen) is :unconfirmed and name == "{allergen}?"
+    }
+  }
+
+  comparison.allergens()
     .filter(allergen => comparison.verdict(allergen).is_warning)
     .map(allergen => if comparison.verdict(allergen) is :unconfirmed {
       "{allergen}?"
     } else {
       allergen
     })
+}
 
+fn new_warnings(comparison: Comparison) -> Text {
+  spec warned = warning_names(comparison)
+  spec is_incomplete = has_hazard(comparison.sources, :missing_information)
+
+  // "None" is only for a complete result, and an incomplete one always says that it is.
+  claim result == match (warned.size > 0, is_incomplete) {
+    (true, false) => warned.join(", ")
+    (true, true) => warned.join(", ") + " (INCOMPLETE)"
+    (false, false) => "none"
+    (false, true) => "not known (INCOMPLETE)"
+  }
+
+  names = warning_names(comparison)
   if comparison.is_complete() { return listed(names) }
   if names.is_empty() { "not known (INCOMPLETE)" } else { "{listed(names)} (INCOMPLETE)" }
 }
