@@ -5,41 +5,142 @@ import ./hazards { Hazard, Source, has_hazard }
 import ./kitchen { Kitchen }
 import ./removals { Loss, Snag }
 
+part proofs/report
+
 pub type Detail = every_warning | changed_warnings
 
+const incomplete_line = "  INCOMPLETE, so there may be other allergens"
+
 pub fn describe(kitchen: Kitchen, comparison: Comparison, detail: Detail) -> Text {
+  claim has_just_lines(result, report_lines(kitchen, comparison, detail))
+
+  join_lines(report_lines(kitchen, comparison, detail))
+}
+
+// A name from a file mustn't be able to start a line of its own, or erase a warning.
+spec fn has_just_lines(text: Text, lines: [Text]) -> Bool {
+  printed = text.bytes.parts('\n')
+  printed.size == lines.size + 1
+    and printed[lines.size].size == 0
+    and every at, line in lines { printed[at] == printf.replace_control_chars(line).bytes }
+}
+
+fn join_lines(lines: [Text]) -> Text {
+  claim has_just_lines(result, lines)
+
+  var text = ""
+  for at, line in lines {
+    invariant has_just_lines(text, lines[..at])
+    invariant text.size == 0 or text[text.size - 1] == '\n'
+
+    safe = printf.replace_control_chars(line)
+    proof one_more_line(text.bytes, safe.bytes)
+    text.add(safe)
+    text.push('\n')
+  }
+
+  text
+}
+
+fn report_lines(kitchen: Kitchen, comparison: Comparison, detail: Detail) -> List<Text> {
+  claim result.size >= 3 and result[2] == "  new: {new_warnings(comparison)}"
+  claim every snag in removals.snags(kitchen, comparison.order) { result.has(snag_line(snag)) }
+
+  // An incomplete result says so, and names each thing that information is missing for.
+  claim every source in comparison.sources {
+    if source.hazard is :missing_information {
+      result.has(incomplete_line) and result.has(source_line(kitchen, source))
+    }
+  }
+
+  // Only `compare` leaves an allergen out, and only one whose warning hasn't changed.
+  claim every allergen in comparison.allergens() {
+    if detail is :every_warning or comparison.verdict(allergen) is not :kept {
+      every line in allergen_lines(
+        kitchen,
+        comparison,
+        removals.losses(kitchen, comparison.order),
+        allergen,
+      ) {
+        result.has(line)
+      }
+    }
+  }
+
   order = comparison.order
   var lines: List<Text> = [
     ([order.dish] + order.modifiers.map(modifier => modifier.label)).join(" + "),
     "  old: {listed(comparison.old_flags().sorted())}",
     "  new: {new_warnings(comparison)}",
   ]
-  for snag in removals.snags(kitchen, order) { lines.push("  {snag_text(snag)}") }
+  lines.append(removals.snags(kitchen, order).map(snag_line))
 
   if not comparison.is_complete() {
-    lines.push("  INCOMPLETE, so there may be other allergens")
+    lines.push(incomplete_line)
     lines.append(source_lines(kitchen, comparison, :missing_information))
   }
 
   losses = removals.losses(kitchen, order)
+  spec opening = lines
   for allergen in comparison.allergens() {
-    verdict = comparison.verdict(allergen)
-    if verdict is :absent or (verdict is :kept and detail is :changed_warnings) { continue }
-    lines.push("  {allergen}: {verdict_text(verdict)}")
-    if verdict is :removed | :dropped | :unconfirmed {
-      lines.append(loss_lines(kitchen, losses, :allergen(allergen)))
-    } else {
-      lines.append(source_lines(kitchen, comparison, :allergen(allergen)))
-    }
+    invariant opening.is_prefix_of(lines)
 
-    if verdict is :restored | :dropped | :unconfirmed
-        and old_flag_text(comparison, allergen) is some(text) {
-      lines.push("    {text}")
+    if detail is :changed_warnings and comparison.verdict(allergen) is :kept { continue }
+    lines.append(allergen_lines(kitchen, comparison, losses, allergen))
+  }
+
+  lines
+}
+
+// What became of one allergen's warning, and why.
+fn allergen_lines(
+  kitchen: Kitchen,
+  comparison: Comparison,
+  losses: [Loss],
+  allergen: Text,
+) -> List<Text> {
+  spec outcome = comparison.verdict(allergen)
+  claim if outcome is not :absent {
+    result.size > 0 and result[0] == "  {allergen}: {verdict_text(outcome)}"
+  }
+
+  // Every source is listed. If none is left, so is every one that was taken away.
+  claim every source in comparison.sources {
+    if source.hazard == :allergen(allergen) { result.has(source_line(kitchen, source)) }
+  }
+
+  claim if outcome is not :absent and not has_hazard(comparison.sources, :allergen(allergen)) {
+    every loss in losses {
+      if loss.source.hazard == :allergen(allergen) { result.has(loss_line(kitchen, loss)) }
     }
   }
 
-  // A name from a file mustn't be able to start a line of its own, or erase a warning.
-  lines.map(line => printf.replace_control_chars(line) + "\n").join("")
+  // No other source is.
+  claim every at in 1..result.size {
+    (any source in comparison.sources {
+      source.hazard == :allergen(allergen) and result[at] == source_line(kitchen, source)
+    })
+      or (any loss in losses {
+        loss.source.hazard == :allergen(allergen) and result[at] == loss_line(kitchen, loss)
+      })
+      or (old_flag_text(comparison, allergen) is some(text) and result[at] == "    {text}")
+  }
+
+  verdict = comparison.verdict(allergen)
+  if verdict is :absent { return [] }
+  var lines: List<Text> = ["  {allergen}: {verdict_text(verdict)}"]
+  if verdict is :removed | :dropped | :unconfirmed {
+    lines.append(loss_lines(kitchen, losses, :allergen(allergen)))
+  } else {
+    lines.append(source_lines(kitchen, comparison, :allergen(allergen)))
+  }
+
+  if verdict is :restored | :dropped | :unconfirmed
+      and old_flag_text(comparison, allergen) is some(text) {
+    lines.push("    {text}")
+  }
+
+  lines
 }
 
 fn listed(names: [Text]) -> Text {
@@ -107,13 +208,13 @@ table verdict_text(verdict: Verdict) -> Str {
   :absent      => "absent"
 }
 
-fn snag_text(snag: Snag) -> Text {
-  cannot = "\"{snag.label}\" CAN'T REMOVE {snag.food}"
+fn snag_line(snag: Snag) -> Text {
+  cannot = "  \"{snag.label}\" CAN'T REMOVE {snag.food}"
   match snag.obstacle {
     :in_premade(recipe) => "{cannot} from {recipe}, which is premade"
     :in_addition(added) => "{cannot}, as the order also adds {added}"
     :is_the_dish => "{cannot}, which is the dish itself"
-    :not_in_order => "\"{snag.label}\" finds no {snag.food} to remove"
+    :not_in_order => "  \"{snag.label}\" finds no {snag.food} to remove"
   }
 }
 
@@ -127,16 +228,32 @@ fn old_flag_text(comparison: Comparison, allergen: Text) -> Text? {
 }
 
 fn source_lines(kitchen: Kitchen, comparison: Comparison, hazard: Hazard) -> List<Text> {
-  lead = if hazard is :missing_information { "information is missing for" } else { "from" }
+  claim every source in comparison.sources {
+    if source.hazard == hazard { result.has(source_line(kitchen, source)) }
+  }
+
+  claim every line in result {
+    any source in comparison.sources {
+      source.hazard == hazard and line == source_line(kitchen, source)
+    }
+  }
+
   sources = comparison.sources.filter(source => source.hazard == hazard)
-  Set.of(sources.map(source => "    {lead} {source_text(kitchen, source)}")).into_list()
+  Set.of(sources.map(source => source_line(kitchen, source))).into_list()
+}
+
+fn source_line(kitchen: Kitchen, source: Source) -> Text {
+  lead = if source.hazard is :missing_information { "information is missing for" } else { "from" }
+  "    {lead} {source_text(kitchen, source)}"
 }
 
 fn loss_lines(kitchen: Kitchen, losses: [Loss], hazard: Hazard) -> List<Text> {
-  lines = losses
-    .filter(loss => loss.source.hazard == hazard)
-    .map(loss => "    \"{loss.label}\" took away {source_text(kitchen, loss.source)}")
-  Set.of(lines).into_list()
+  lost = losses.filter(loss => loss.source.hazard == hazard)
+  Set.of(lost.map(loss => loss_line(kitchen, loss))).into_list()
+}
+
+fn loss_line(kitchen: Kitchen, loss: Loss) -> Text {
+  "    \"{loss.label}\" took away {source_text(kitchen, loss.source)}"
 }
 
 fn source_text(kitchen: Kitchen, source: Source) -> Text {

@@ -1,0 +1,18 @@
+// Why the report splits back into the lines that it was joined from.
+part of report
+
+proof fn one_more_line(text: [u8], line: [u8]) {
+  require text.size == 0 or text[text.size - 1] == '\n', not line.has('\n')
+
+  spec before = text.parts('\n')
+  claim (text + line + ['\n']).parts('\n') == before[..before.size - 1] + [line, []]
+
+  parts_join(line, '\n', [])
+  if text.size > 0 {
+    head = text[..text.size - 1]
+    prove text == head + ['\n'] + []
+    parts_join(head, '\n', [])
+    prove text + line + ['\n'] == head + ['\n'] + (line + ['\n'] + [])
+    parts_join(head, '\n', line + ['\n'] + [])
+  }
+}
