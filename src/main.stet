@@ -5,6 +5,8 @@
 import cli
 import io
 import system
+import ./comparison { Comparison }
+import ./hazards { has_hazard }
 import ./kitchen { Kitchen }
 import ./removals
 import ./report
@@ -46,7 +48,23 @@ fn open_restaurant(options: Options) -> Restaurant {
   }
 }
 
+// Whether information is missing, or the order still has a food that was to be removed.
+spec fn needs_attention(kitchen: Kitchen, found: Comparison) -> Bool {
+  has_hazard(found.sources, :missing_information) or any modifier in found.order.modifiers {
+    removals.is_stuck(kitchen, found.order.helpings(kitchen), modifier)
+  }
+}
+
 fn show_order(restaurant: Restaurant, dish: Str, keyed: [Text]) -> Outcome {
+  // What's printed is the full report on the order that was keyed in, and nothing else.
+  claim if succeeds {
+    last Restaurant.compare(_, asked, keys) returned found
+      and asked == dish
+      and keys == keyed
+      and io.printed() == report.describe(restaurant.kitchen, found, :every_warning).bytes
+      and (result is :needs_attention) == needs_attention(restaurant.kitchen, found)
+  }
+
   comparison = restaurant.compare(dish, keyed)
   io.write_stdout(report.describe(restaurant.kitchen, comparison, :every_warning))
   is_stuck = removals.snags(restaurant.kitchen, comparison.order).any(snag => snag.leaves_food())
@@ -78,6 +96,13 @@ fn compare_dishes(restaurant: Restaurant, keyed: [Text], options: Compare) -> Ou
 }
 
 fn run(options: Options) -> Outcome {
+  claim if succeeds and options.command is :order(dish, modifiers) {
+    last show_order(_, asked, keys) returned outcome
+      and asked == dish
+      and keys == modifiers
+      and outcome == result
+  }
+
   restaurant = open_restaurant(options)
   match options.command {
     :order(dish, modifiers) => show_order(restaurant, dish, modifiers)
@@ -86,6 +111,12 @@ fn run(options: Options) -> Outcome {
 }
 
 fn main() -> u8 {
+  claim if last run returned outcome {
+    result == if outcome is :needs_attention { 1 } else { 0 }
+  }
+
+  claim if run failed _ { result == 2 }
+
   options = cli.read<Options>("allergens") catch e { return cli.report(e) }
   outcome = run(options) catch e {
     message = match e {
