@@ -1,5 +1,6 @@
 // Compares a dish plain, with each modifier and with each pair, and counts what that finds.
 import ./comparison { Comparison, Verdict }
+import ./hazards { has_hazard }
 import ./restaurant { Restaurant }
 import ./terminal { Dish }
 
@@ -22,19 +23,37 @@ pub fn each_comparison<E>(restaurant: Restaurant, dish: Dish, visit: fn(Comparis
 
 // How many orders there were, and how many had each kind of trouble. One order can have several.
 pub data Tally {
-  orders: Int = 0,
-  restored: Int = 0,
-  missed: Int = 0,
-  dropped: Int = 0,
-  incomplete: Int = 0,
+  orders: Size = 0,
+  restored: Size = 0,
+  missed: Size = 0,
+  dropped: Size = 0,
+  incomplete: Size = 0,
 }
 
 fn has_verdict(comparison: Comparison, verdict: Verdict) -> Bool {
   comparison.allergens().any(allergen => comparison.verdict(allergen) == verdict)
 }
 
+// Whether the old routine could make someone ill: it lacks a warning, or it may.
+pub spec fn is_dangerous(comparison: Comparison) -> Bool {
+  any source in comparison.sources {
+    match source.hazard {
+      :allergen(allergen) => not comparison.old_flags().has(allergen)
+      :missing_information => true
+    }
+  }
+}
+
 // Returns whether the order had any trouble.
 pub fn Tally.add(edit self, comparison: Comparison) -> Bool {
+  // A danger is never passed over, and no later order makes up for it.
+  claim @has_danger() == ((old self).has_danger() or is_dangerous(comparison))
+
+  // An order has no trouble just if it's complete and the two routines agree on it.
+  claim result
+    == (is_dangerous(comparison)
+      or any flag in comparison.old_flags() { not has_hazard(comparison.sources, :allergen(flag)) })
+
   @orders += 1
   before = self
   if has_verdict(comparison, :restored) { @restored += 1 }
