@@ -28,6 +28,14 @@ pub Kitchen is Json
 pub data KitchenError { message: Text }
 
 pub fn Kitchen.parse(source: [u8]) -> Kitchen {
+  claim if succeeds {
+    every _, food in result.foods { result.declares(food.allergens else []) }
+  }
+
+  claim if succeeds {
+    every _, shared in result.equipment { result.declares(shared.allergens else []) }
+  }
+
   kitchen = json.decode_strict<Kitchen>(source) catch e { fail KitchenError { message: "{e}" } }
   for name, food in kitchen.foods { kitchen.check_allergens(name, food.allergens else []) }
   for name, shared in kitchen.equipment { kitchen.check_allergens(name, shared.allergens else []) }
@@ -35,8 +43,14 @@ pub fn Kitchen.parse(source: [u8]) -> Kitchen {
   kitchen
 }
 
+pub spec fn Kitchen.declares(self, allergens: [Text]) -> Bool {
+  every allergen in allergens { @allergens.has(allergen) }
+}
+
 // A misspelled allergen would pass for a different one, so each has to be declared.
 pub fn Kitchen.check_allergens(self, owner: Str, allergens: [Text]) {
+  claim succeeds == @declares(allergens)
+
   if allergens.first_where(allergen => not @allergens.has(allergen)) is some(unknown) {
     fail KitchenError { message: "{owner} has \"{unknown}\", which isn't listed in \"allergens\"" }
   }

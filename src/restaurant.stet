@@ -7,6 +7,10 @@ import ./terminal { Menu }
 pub type Restaurant { pub readonly menu: Menu, pub readonly kitchen: Kitchen }
 
 pub fn Restaurant.new(take menu: Menu, take kitchen: Kitchen) -> Restaurant {
+  claim if succeeds {
+    last Menu.flag_names returned flags and result.kitchen.declares(flags)
+  }
+
   // If the menu said "dairy" and the kitchen "milk", it would look as if nothing carried dairy.
   kitchen.check_allergens("the menu", menu.flag_names())
   Restaurant { menu, kitchen }
