@@ -12,7 +12,7 @@ import ./removals
 import ./report
 import ./restaurant { Restaurant }
 import ./survey { Tally }
-import ./terminal { Menu }
+import ./terminal { Dish, Menu }
 
 // Works out a customized dish's allergens from its recipes, beside the old terminal's answer.
 data Options {
@@ -71,7 +71,13 @@ fn show_order(restaurant: Restaurant, dish: Str, keyed: [Text]) -> Outcome {
   if is_stuck or not comparison.is_complete() { :needs_attention } else { :all_is_well }
 }
 
+spec fn has_found_danger() -> Bool {
+  any Tally.add(_, found) returned _ { survey.is_dangerous(found) }
+}
+
 fn compare_dishes(restaurant: Restaurant, keyed: [Text], options: Compare) -> Outcome {
+  claim if succeeds { (result is :needs_attention) == has_found_danger() }
+
   dishes = if keyed.is_empty() {
     restaurant.menu.dishes()
   } else {
@@ -80,19 +86,32 @@ fn compare_dishes(restaurant: Restaurant, keyed: [Text], options: Compare) -> Ou
 
   var tally = Tally {}
   io.with_stdout(print => {
-    for dish in dishes {
-      survey.each_comparison(restaurant, dish, comparison => {
-        has_trouble = tally.add(comparison)
-        if has_trouble or not options.differences {
-          print(report.describe(restaurant.kitchen, comparison, :changed_warnings) + "\n")
-        }
-      })
-    }
-
+    tally = print_comparisons(restaurant, dishes, options, print)
     print(tally.summary())
   })
 
   if tally.has_danger() { :needs_attention } else { :all_is_well }
+}
+
+fn print_comparisons(
+  restaurant: Restaurant,
+  dishes: [Dish],
+  options: Compare,
+  print: fn([u8]) fails io.Error,
+) -> Tally {
+  var tally = Tally {}
+  for dish in dishes {
+    invariant tally.has_danger() == has_found_danger()
+
+    survey.each_comparison(restaurant, dish, comparison => {
+      has_trouble = tally.add(comparison)
+      if has_trouble or not options.differences {
+        print(report.describe(restaurant.kitchen, comparison, :changed_warnings) + "\n")
+      }
+    })
+  }
+
+  tally
 }
 
 fn run(options: Options) -> Outcome {
@@ -101,6 +120,10 @@ fn run(options: Options) -> Outcome {
       and asked == dish
       and keys == modifiers
       and outcome == result
+  }
+
+  claim if succeeds and options.command is :compare(dishes, _) {
+    last compare_dishes(_, asked, _) returned outcome and asked == dishes and outcome == result
   }
 
   restaurant = open_restaurant(options)
