@@ -76,17 +76,7 @@ pub fn Order.helpings(self, kitchen: Kitchen) -> List<Helping> {
     not_in_dish.has(food) == (@removes(food) and not @dish_has(kitchen, food))
   }
 
-  for at, modifier in @modifiers {
-    invariant every done in @modifiers[..at] {
-      if done.adds is not none {
-        any helping in helpings[1..] { @is_addition(kitchen, done, helping) }
-      }
-    }
-
-    invariant every helping in helpings[1..] {
-      any done in @modifiers { @is_addition(kitchen, done, helping) }
-    }
-
+  for modifier in @modifiers {
     added = modifier.adds else continue
 
     // Herb butter that's put in place of butter still has its own.

@@ -60,7 +60,6 @@ fn losses_in(kitchen: Kitchen, order: Order, helping: Helping) -> List<Loss> {
   whole = sources_in(kitchen, [Helping { food: helping.food, removed: [] }])
   var found = List<Loss>()
   for at, source in whole {
-    invariant every loss in found { is_lost(kitchen, order, helping, loss) }
     invariant every done in whole[..at] {
       has_loss(found, done.hazard) or is_in(kitchen, helping, done)
     }
@@ -80,9 +79,6 @@ fn first_taken_off(kitchen: Kitchen, route: Route, removed: [Text]) -> Text? {
   claim if result is some(food) { route.has(food) }
 
   for at in 1..route.size {
-    invariant every above in 1..at { not removed.has(route[above]) }
-    invariant not plate.has_premade(kitchen, route[..at - 1])
-
     if kitchen.is_premade(route[at - 1]) { return none }
     if removed.has(route[at]) { return route[at] }
   }

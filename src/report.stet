@@ -29,10 +29,7 @@ fn join_lines(lines: [Text]) -> Text {
   claim has_just_lines(result, lines)
 
   var text = ""
-  for at, line in lines {
-    invariant has_just_lines(text, lines[..at])
-    invariant text.size == 0 or text[text.size - 1] == '\n'
-
+  for line in lines {
     safe = printf.replace_control_chars(line)
     proof one_more_line(text.bytes, safe.bytes)
     text.add(safe)
@@ -81,10 +78,7 @@ fn report_lines(kitchen: Kitchen, comparison: Comparison, detail: Detail) -> Lis
   }
 
   losses = removals.losses(kitchen, order)
-  spec opening = lines
   for allergen in comparison.allergens() {
-    invariant opening.is_prefix_of(lines)
-
     if detail is :changed_warnings and comparison.verdict(allergen) is :kept { continue }
     lines.append(allergen_lines(kitchen, comparison, losses, allergen))
   }

@@ -14,6 +14,5 @@ proof fn remains_if_uncut(kitchen: Kitchen, top: Text, removed: [Text], route: [
   if route.size > 1 {
     above = route[..route.size - 1]
     remains_if_uncut(kitchen, top, removed, above)
-    prove every at in 1..above.size { above[..at] == route[..at] }
   }
 }

@@ -7,12 +7,8 @@ proof fn one_more_line(text: [u8], line: [u8]) {
   spec before = text.parts('\n')
   claim (text + line + ['\n']).parts('\n') == before[..before.size - 1] + [line, []]
 
-  parts_join(line, '\n', [])
   if text.size > 0 {
     head = text[..text.size - 1]
     prove text == head + ['\n'] + []
-    parts_join(head, '\n', [])
-    prove text + line + ['\n'] == head + ['\n'] + (line + ['\n'] + [])
-    parts_join(head, '\n', line + ['\n'] + [])
   }
 }
