@@ -50,6 +50,11 @@ test "each way for information to be missing is found" {
   expect places(kitchen, :missing_information, "pie") == ["pie"]
 }
 
+test "a name that doesn't match exactly is missing information, and removes nothing" {
+  expect places(diner(), :missing_information, "Butter") == ["Butter"]
+  expect places(diner(), :allergen("peanut"), "tofu bowl", ["Peanuts"]) == ["tofu bowl > peanuts"]
+}
+
 // A small kitchen to generate, so that foods are often shared, nested and removed. Food 0 is the
 // dish, and the last number has no entry.
 type Number = Int where 0 <= it <= 5

@@ -39,3 +39,31 @@ test "a recipe can't contain itself" {
   expect refusal(`"a": {"premade": true, "parts": ["b"]}, "b": {"premade": false, "parts": ["a"]}`)
     == "a recipe contains itself: a > b > a"
 }
+
+test "a kitchen is refused just if some recipe leads back to itself" (parts: [[u8?; 2]; 5]) {
+  // Foods 0 to 4 have entries, and 5 to 7 don't.
+  edges = parts.map(pair => pair.filter_map(part => part.map(number => Int(number) % 8)))
+  var entries = List<Text>()
+  for number, inside in edges {
+    entries.push(
+      `"`
+        + "{number}"
+        + `": {"premade": false, "parts": `
+        + json.encode(inside.map(part => "{part}"))
+        + "}"
+    )
+  }
+
+  // Without a cycle, no route can go down five levels and still be at a food that has an entry.
+  var reached: List<Int> = [0, 1, 2, 3, 4]
+  for _ in 0..5 {
+    reached = reached.flat_map(number => edges[number].filter(part => part < 5))
+  }
+
+  answer = refusal(entries.join(", "))
+  if reached.is_empty() {
+    expect answer == "accepted"
+  } else {
+    expect answer.starts_with("a recipe contains itself: ")
+  }
+}

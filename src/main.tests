@@ -184,6 +184,13 @@ test "a wrongly removed warning or a missed one is a danger by itself" with scen
   })
 }
 
+test "compare takes every dish that's named" with scenarios {
+  with_diner(() => {
+    expect allergens("compare 'chicken sandwich' 'fish and chips' 'tofu bowl'")
+      == allergens("compare")
+  })
+}
+
 test "compare prints nothing if any dish isn't on the menu" with scenarios {
   with_diner(() => {
     expect allergens("compare 'tofu bowl' pie") == refused(`there's no dish called "pie"`)

@@ -53,6 +53,10 @@ class Flags(unittest.TestCase):
 
 
 class BadMenus(unittest.TestCase):
+    def test_a_modifier_that_no_dish_offers_is_ignored(self):
+        toast = Menu(menu_with({"ad": "jam"}, modifiers=["A"])).dish("toast")
+        self.assertEqual([modifier.label for modifier in toast.modifiers], ["plain"])
+
     def test_each_mistake_is_named(self):
         for text, message in [
             ("{", "isn't JSON"),
