@@ -16,10 +16,11 @@
 ## Other rules
 - A removal takes the food out of every made-to-order recipe in the dish, at any depth. Whatever is inside a premade recipe stays, even if a loose portion of the same food comes off.
 - A removal reaches into an added recipe only if the dish itself doesn't have that food. So "no croutons" applies to an added salad, but "no cheese" on a cheese sandwich leaves added cheese fries alone.
-- What a modifier adds is always served, even if another modifier removes it, or if the food that it replaces isn't there or can't come off. A substitute keeps its own portion of the food that it replaces.
+- What a modifier adds is always served, even if another modifier removes it, or if the food that it replaces isn't there or can't come off. A substitute keeps its own portion of the food that it replaces, and that isn't reported as a removal that failed.
 - Equipment stops counting only when every food that's cooked on it is off. Removing a recipe's parts doesn't remove the recipe.
 - A source is shown by its shortest route: once if it's loose, and once for each outermost premade recipe that holds it.
 - `compare` lists a pair in its second sequence too only if the old routine's flags differ between the two.
 - Dishes and modifiers are keyed in without regard to case or extra spaces. Names of foods, equipment and allergens have to match exactly, within and between the files.
+- A control character in a name is printed as U+FFFD, so that it can't start a line or erase one.
 - A recipe that contains itself is refused, and so is a modifier that sets an old flag without saying what it adds.
 - A dish's modifiers are checked as the menu is read. A modifier that no dish offers is ignored.

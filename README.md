@@ -55,23 +55,66 @@ examples/ has one of each. An unknown field, a repeated key or an undeclared all
 `allergens` nor `parts`, if it says `"incomplete": true`, or if a name has no entry.
 
 ## What's proved
-For any kitchen, and any modifiers that the lookup returns:
-- An allergen is a warning as long as a remaining food at any depth carries it, or equipment that
-  one is cooked on does. The old flags can't take it away.
+The proofs start from the kitchen as it was read, and from whatever the Python answers. They cover
+any kitchen and any number of modifiers, in every run that finishes.
+
+**The order**
+- The order that's worked out has the lookup's answer for the dish and for each modifier that was
+  keyed in, with none left out. The old routine is asked about that same order.
+- The dish and every addition are served. Nothing comes off them unless a modifier removes it, and
+  a removal reaches into an addition just when NOTES.md says that it does.
+- A food inside a premade recipe remains as long as that recipe does.
+- A kitchen is only accepted if it declares every allergen that it or the menu's `flags` name.
+
+**The warnings**
+- An allergen is on the "new:" line as long as a remaining food at any depth carries it, or
+  equipment that one is cooked on does. The old flags can't take it away.
 - A result is incomplete exactly when information is missing for such a food or equipment. Then
-  every warning that the plain dish or the old routine had stays too.
-- A food inside a premade recipe remains as long as that recipe does. The dish and every addition
-  are served, and nothing comes off them unless a modifier removes it.
-- Every source that's found for a warning is on the plate, and carries that allergen.
+  that line ends with (INCOMPLETE), and no warning is called removed or dropped. Every other warning
+  that the plain dish had or the old routine ever raised stays on it, with a question mark.
+- The line names no other allergen.
 - A warning is called wrongly removed exactly when it's carried, and the old routine had it for the
-  plain dish or after an earlier modifier, but not at the end.
+  plain dish or after an earlier modifier, but not at the end. Both commands' reports have a line
+  for it.
+- The sequence of the modifiers doesn't change the warnings, provided that the old routine raises
+  the same flags at some point in either sequence. That it does is only tested.
+
+**The reasons**
+- Each food or piece of equipment that carries a warning has a "from" line, and each that lacks
+  information has a line too. `compare` leaves out only the warnings that are kept unchanged. Every
+  "from" line under an allergen names a source that's on the plate, and carries it.
+- An allergen of the plain dish that nothing carries any more has a "took away" line. Each of those
+  names a source that's gone, and a modifier that removes a food on its route.
+- A removal gets a CAN'T REMOVE line just when its food is still served, other than in its own
+  substitute.
+- No name from a file can break a line of the report in two.
+
+**The output and the exit codes**
+- `order` prints that report. It then exits with 1 if the result is incomplete or has a CAN'T REMOVE
+  line, and otherwise with 0.
+- Once it has printed its counts, `compare` exits with 1 just if an order that it counted is
+  incomplete, or lacks an old flag for something that's carried.
+
+The claims about lines say which ones the report has. They share the functions that word a source,
+a removal and a verdict with the code, so that wording is only tested.
+
+## What's checked as it runs
+- The Python's answers fit their types, and it gives the old flags for the plain dish and after
+  each modifier. If not, the program stops.
 
 ## What's only tested
-- The Python, including the modifier lookup, and reading the two files.
-- That the sequence of the modifiers doesn't matter, and just which removals reach into an addition.
-  Both are compared with a plain tree on generated kitchens.
-- The printed report, including its "took away" and "CAN'T REMOVE" lines, the choice of pairs, the
-  counts and the exit codes.
-- Size: 46,600 orders take about 10 seconds, and a recipe 1,000 levels deep takes under one.
+A plain model in src/model.tests says all that both commands should print, and their exit codes. The
+real main and the real Python have to match it on generated menus and kitchens, of six foods and
+up to eight modifiers in an order. With the example tests, that's the only check of:
+- The Python, including the modifier lookup and the old flags, and reading the command line and the
+  two files. A recipe that contains itself has a generated test of its own.
+- The wording and the sequence of the lines, and that the report has no others.
+- The first two lines, the "old flag" lines, the "finds no" lines, the reason that a CAN'T REMOVE
+  line gives, and that every source that was taken away is listed, and not just one.
+- That a source is shown by its shortest route, and once for each premade recipe that holds it.
+- Which orders `compare` tries, that it prints their reports, and its counts.
+
+Scripts in test/ check size: 46,600 orders take about 10 seconds, and a recipe 1,000 levels deep
+takes under one.
 
 Nothing can check that the kitchen file is true to the kitchen.
