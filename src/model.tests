@@ -1,7 +1,6 @@
 // What the program should print for a generated cafe. This is written from the README and the
 // notes, and shares no code with the program: it unfolds every route, and works out the old flags
 // for itself.
-import arrays
 import server/scenarios { CommandResult }
 import ./cafe { Allergen, Cafe, Code, Food }
 
@@ -279,8 +278,8 @@ pub fn survey(cafe: Cafe, dishes: [Food], is_differences_only: Bool) -> CommandR
   reports =
     dishes.flat_map(dish => tickets(cafe, dish)).map(ticket => ticket.report(shows_kept: false))
   troubles = ["WRONGLY REMOVED", "MISSED", "dropped", "INCOMPLETE"]
-  [restored, missed, dropped, incomplete] =
-    arrays.map(troubles, trouble => reports.count(report => report.contains(trouble)))
+  counts = troubles.map(trouble => reports.count(report => report.contains(trouble)))
+  (restored, missed, dropped, incomplete) = (counts[0], counts[1], counts[2], counts[3])
 
   var stdout = ""
   for report in reports {
