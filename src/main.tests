@@ -184,6 +184,31 @@ test "a wrongly removed warning or a missed one is a danger by itself" with scen
   })
 }
 
+test "a warning that leaves with an unknown food says where it went" with scenarios {
+  menu = """
+    \{
+      "flags": ["sesame"],
+      "modifiers": \{"DRY": \{"label": "no sauce", "remove": "sauce", "minus": ["sesame"]}},
+      "dishes": \{"noodles": \{"flags": ["sesame"], "modifiers": ["DRY"]}}
+    }
+    """
+  kitchen =
+    `{"allergens": ["sesame"], "foods": {"noodles": {"premade": false, "parts": ["sauce"]}}}`
+  stdout = """
+    noodles + no sauce
+      old: none
+      new: none
+      sesame: removed
+        "no sauce" took away noodles > sauce, whose information is missing
+
+    """
+  scenarios.run(main, autostart: false, files: [("menu", menu), ("kitchen", kitchen)], () => {
+    expect allergens("order noodles").stdout.lines()[2] == "  new: sesame? (INCOMPLETE)"
+    expect allergens("order noodles DRY") == CommandResult { stdout }
+    expect allergens("compare").stdout.contains(stdout)
+  })
+}
+
 test "compare takes every dish that's named" with scenarios {
   with_diner(() => {
     expect allergens("compare 'chicken sandwich' 'fish and chips' 'tofu bowl'")
