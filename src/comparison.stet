@@ -119,6 +119,23 @@ pub fn Comparison.verdict(self, allergen: Text) -> Verdict {
   )
 }
 
+// A warning that differs from the plain dish's never gets a verdict that a report leaves out.
+pub proof fn change_is_reported(
+  kitchen: Kitchen,
+  plain: Comparison,
+  changed: Comparison,
+  allergen: Text,
+) {
+  require plain == Comparison.of(kitchen, Order { dish: changed.order.dish }, plain.history)
+  require changed == Comparison.of(kitchen, changed.order, changed.history)
+  require plain.history == changed.history[..1]
+
+  claim if changed.verdict(allergen) is :absent { not plain.verdict(allergen).is_warning }
+  claim if changed.verdict(allergen) is :kept {
+    plain.verdict(allergen).is_warning and plain.verdict(allergen) is not :unconfirmed
+  }
+}
+
 pub spec fn has_same_modifiers(one: Order, other: Order) -> Bool {
   one.dish == other.dish
     and every modifier in one.modifiers { other.modifiers.has(modifier) }

@@ -252,6 +252,35 @@ test "compare prints just what a plain model does" (generated: Cafe) with scenar
   })
 }
 
+// The allergens on a report's "new:" line, with or without a question mark.
+fn warnings_in(report: Str) -> List<Text> {
+  cafe.Allergen.all
+    .map(allergen => "{allergen.name}")
+    .filter(allergen => report.lines()[2].contains(allergen))
+}
+
+// This only reads what's printed, so it can't share a mistake with the model.
+test "each warning that differs from the plain dish's has a source" (generated: Cafe)
+    with scenarios {
+  with_cafe(generated, () => {
+    for dish in cafe.dishes {
+      stdout = allergens("compare {dish.name}").stdout
+      reports = stdout.split_text("\n\n").filter(report => report.starts_with(dish.name))
+      plain = warnings_in(reports[0])
+      for report in reports {
+        changed = warnings_in(report)
+        for allergen in plain + changed {
+          if plain.has(allergen) == changed.has(allergen) { continue }
+          reason = if changed.has(allergen) { ["    from ", "the old flag"] } else { ["took away"] }
+          expect report.cut_text("\n  {allergen}: ").1 is some(paragraph)
+            and paragraph.lines().get(1) is some(line)
+            and reason.any(words => line.contains(words))
+        }
+      }
+    }
+  })
+}
+
 // The proof of this takes for granted that the Python raises the same flags in any sequence.
 test "the new warnings are the same in any sequence" (generated: Cafe, codes: Codes)
     with scenarios {
