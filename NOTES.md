@@ -19,6 +19,7 @@
 - What a modifier adds is always served, even if another modifier removes it, or if the food that it replaces isn't there or can't come off. A substitute keeps its own portion of the food that it replaces, and that isn't reported as a removal that failed.
 - Equipment stops counting only when every food that's cooked on it is off. Removing a recipe's parts doesn't remove the recipe.
 - A source is shown by its shortest route: once if it's loose, and once for each outermost premade recipe that holds it.
+- A warning that's unconfirmed on the plain dish is lifted once all that lacks information is off. The answer names those things, and the modifiers that took them away.
 - `compare` lists a pair in its second sequence too only if the old routine's flags differ between the two.
 - Dishes and modifiers are keyed in without regard to case or extra spaces. Names of foods, equipment and allergens have to match exactly, within and between the files.
 - A control character in a name is printed as U+FFFD, so that it can't start a line or erase one.

@@ -85,6 +85,8 @@ any kitchen and any number of modifiers, in every run that finishes.
   "from" line under an allergen names a source that's on the plate, and carries it.
 - An allergen of the plain dish that nothing carries any more has a "took away" line. Each of those
   names a source that's gone, and a modifier that removes a food on its route.
+- A warning that differs from the plain dish's has a line, even if the plain dish's was unconfirmed.
+  If it was, and is now gone, the "took away" lines name what lacked information.
 - A removal gets a CAN'T REMOVE line just when its food is still served, other than in its own
   substitute.
 - No name from a file can break a line of the report in two.

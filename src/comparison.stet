@@ -12,7 +12,7 @@ pub table Verdict | is_warning: Bool {
   restored        | true   // The old routine had it, and wrongly removed it.
   missed          | true   // The old routine never had it.
   unconfirmed     | true   // It has no known source, but missing information may hide one.
-  removed         | false  // It left with its last source.
+  removed         | false  // It left with the last source that it had, or may have had.
   dropped         | false  // The old routine has it, but nothing carries it.
   absent          | false
 }
@@ -27,21 +27,19 @@ fn old_flag(history: History, allergen: Text) -> OldFlag {
   if history.any(flags => flags.has(allergen)) { :was_cleared } else { :never_set }
 }
 
-table verdict(
-  is_carried: Bool,
-  is_complete: Bool,
-  flag: OldFlag,
-  is_in_plain_dish: Bool,
-) -> Verdict {
-  true  | _     | :is_set      | true  => :kept
-  true  | _     | :is_set      | false => :added
-  true  | _     | :was_cleared | _     => :restored
-  true  | _     | :never_set   | _     => :missed
-  false | false | :never_set   | false => :absent
-  false | false | _            | _     => :unconfirmed
-  false | true  | :is_set      | _     => :dropped
-  false | true  | _            | true  => :removed
-  false | true  | _            | false => :absent
+// How the plain dish is warned of an allergen.
+pub type PlainWarning = certain | in_doubt | not_given
+
+table verdict(is_carried: Bool, is_complete: Bool, flag: OldFlag, plain: PlainWarning) -> Verdict {
+  true  | _     | :is_set      | :certain   => :kept
+  true  | _     | :is_set      | _          => :added
+  true  | _     | :was_cleared | _          => :restored
+  true  | _     | :never_set   | _          => :missed
+  false | false | :never_set   | :not_given => :absent
+  false | false | _            | _          => :unconfirmed
+  false | true  | :is_set      | _          => :dropped
+  false | true  | _            | :not_given => :absent
+  false | true  | _            | _          => :removed
 }
 
 pub type Comparison {
@@ -81,6 +79,12 @@ pub spec fn Comparison.was_flagged(self, allergen: Text) -> Bool {
   any flags in @history { flags.has(allergen) }
 }
 
+pub fn Comparison.plain_warning(self, allergen: Text) -> PlainWarning {
+  if carries(@plain_sources, :allergen(allergen)) { return :certain }
+  may_be_hidden = carries(@plain_sources, :missing_information) and @history[0].has(allergen)
+  if may_be_hidden { :in_doubt } else { :not_given }
+}
+
 pub fn Comparison.verdict(self, allergen: Text) -> Verdict {
   spec is_carried = has_hazard(@sources, :allergen(allergen))
   spec is_in_plain_dish = has_hazard(@plain_sources, :allergen(allergen))
@@ -101,7 +105,8 @@ pub fn Comparison.verdict(self, allergen: Text) -> Verdict {
   // A warning is only said to be gone if nothing carries it and no information is missing.
   spec is_gone = not is_carried and not has_hazard(@sources, :missing_information)
   claim (result is :dropped) == (is_gone and is_flagged)
-  claim (result is :removed) == (is_gone and not is_flagged and is_in_plain_dish)
+  spec was_in_doubt = has_hazard(@plain_sources, :missing_information) and @history[0].has(allergen)
+  claim (result is :removed) == (is_gone and not is_flagged and (is_in_plain_dish or was_in_doubt))
 
   // `compare` leaves out a warning that's kept, so it mustn't be one that changed.
   claim (result is :kept) == (is_carried and is_flagged and is_in_plain_dish)
@@ -110,12 +115,11 @@ pub fn Comparison.verdict(self, allergen: Text) -> Verdict {
   claim (result is :restored) == (is_carried and was_flagged and not is_flagged)
   claim (result is :missed) == (is_carried and not was_flagged)
 
-  hazard = Hazard.allergen(allergen)
   verdict(
-    carries(@sources, hazard),
+    carries(@sources, :allergen(allergen)),
     @is_complete(),
     old_flag(@history, allergen),
-    carries(@plain_sources, hazard),
+    @plain_warning(allergen),
   )
 }
 

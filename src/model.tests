@@ -133,7 +133,7 @@ fn Ticket.old_flag_lines(self, allergen: Allergen) -> List<Text> {
   if flag.is_set { ["the old flag is on the dish's menu entry"] } else { [] }
 }
 
-fn Ticket.took_away_lines(self, allergen: Allergen) -> List<Text> {
+fn Ticket.took_away_lines(self, allergen: Allergen?) -> List<Text> {
   var lines = List<Text>()
   for serving in @servings() {
     for route in shown_routes(@cafe, serving.food, []) {
@@ -183,7 +183,8 @@ data Paragraph { warning: Text?, heading: Text, details: List<Text> }
 fn Ticket.paragraph(self, allergen: Allergen) -> Paragraph? {
   sources = @places(allergen).map(place => "from {place}")
   flag = @old_flag(allergen)
-  is_in_plain_dish = not Ticket { ..self, codes: [] }.places(allergen).is_empty()
+  plain = Ticket { ..self, codes: [] }
+  is_in_plain_dish = not plain.places(allergen).is_empty()
 
   if not sources.is_empty() {
     warning = "{allergen.name}"
@@ -197,7 +198,12 @@ fn Ticket.paragraph(self, allergen: Allergen) -> Paragraph? {
     return Paragraph { warning, heading: "{heading} by the old routine", details }
   }
 
-  losses = @took_away_lines(allergen)
+  var losses = @took_away_lines(allergen)
+  was_in_doubt = not is_in_plain_dish and plain.old_flag(allergen).is_set and plain.is_incomplete()
+  if was_in_doubt and not @is_incomplete() {
+    losses.append(@took_away_lines(none).map(line => "{line}, whose information is missing"))
+  }
+
   if @is_incomplete() and (flag.was_ever_set or is_in_plain_dish) {
     Paragraph {
       warning: "{allergen.name}?",
@@ -210,7 +216,7 @@ fn Ticket.paragraph(self, allergen: Allergen) -> Paragraph? {
       heading: "dropped, as nothing that's left carries it",
       details: losses + @old_flag_lines(allergen),
     }
-  } else if is_in_plain_dish {
+  } else if is_in_plain_dish or was_in_doubt {
     Paragraph { warning: none, heading: "removed", details: losses }
   } else {
     none

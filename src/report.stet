@@ -109,13 +109,23 @@ fn allergen_lines(
     }
   }
 
-  // No other source is.
+  // A warning that was in doubt leaves with the things that information was missing for.
+  spec is_doubt_gone = comparison.plain_warning(allergen) is :in_doubt and not outcome.is_warning
+  claim every loss in losses {
+    if is_doubt_gone and loss.source.hazard is :missing_information {
+      result.has(loss_line(kitchen, loss))
+    }
+  }
+
+  // No other source is listed.
   claim every at in 1..result.size {
     (any source in comparison.sources {
       source.hazard == :allergen(allergen) and result[at] == source_line(kitchen, source)
     })
       or (any loss in losses {
-        loss.source.hazard == :allergen(allergen) and result[at] == loss_line(kitchen, loss)
+        (loss.source.hazard == :allergen(allergen)
+            or (is_doubt_gone and loss.source.hazard is :missing_information))
+          and result[at] == loss_line(kitchen, loss)
       })
       or (old_flag_text(comparison, allergen) is some(text) and result[at] == "    {text}")
   }
@@ -127,6 +137,10 @@ fn allergen_lines(
     lines.append(loss_lines(kitchen, losses, :allergen(allergen)))
   } else {
     lines.append(source_lines(kitchen, comparison, :allergen(allergen)))
+  }
+
+  if not verdict.is_warning and comparison.plain_warning(allergen) is :in_doubt {
+    lines.append(loss_lines(kitchen, losses, :missing_information))
   }
 
   if verdict is :restored | :dropped | :unconfirmed
@@ -242,12 +256,27 @@ fn source_line(kitchen: Kitchen, source: Source) -> Text {
 }
 
 fn loss_lines(kitchen: Kitchen, losses: [Loss], hazard: Hazard) -> List<Text> {
+  claim every loss in losses {
+    if loss.source.hazard == hazard { result.has(loss_line(kitchen, loss)) }
+  }
+
+  claim every line in result {
+    any loss in losses {
+      loss.source.hazard == hazard and line == loss_line(kitchen, loss)
+    }
+  }
+
   lost = losses.filter(loss => loss.source.hazard == hazard)
   Set.of(lost.map(loss => loss_line(kitchen, loss))).into_list()
 }
 
 fn loss_line(kitchen: Kitchen, loss: Loss) -> Text {
-  "    \"{loss.label}\" took away {source_text(kitchen, loss.source)}"
+  line = "    \"{loss.label}\" took away {source_text(kitchen, loss.source)}"
+  if loss.source.hazard is :missing_information {
+    "{line}, whose information is missing"
+  } else {
+    line
+  }
 }
 
 fn source_text(kitchen: Kitchen, source: Source) -> Text {
