@@ -34,6 +34,18 @@ test "a second entry can't replace a food's first" {
   expect refusal(`"a": {"allergens": ["milk"]}, "a": {"allergens": []}`) != "accepted"
 }
 
+test "a refusal names the entry that's wrong" {
+  entry = each(
+    `{"parts": ["b"]}`,
+    `{"alergens": []}`,
+    `{"allergens": "milk"}`,
+    `{"incomplete": null}`,
+    `{}, "tandoori": {}`,
+  )
+  expect refusal(`"rice": {}, "tandoori": ` + entry).contains("tandoori")
+  expect refusal("", `"wok": {}, "tandoori": ` + entry).contains("tandoori")
+}
+
 test "a recipe can't contain itself" {
   expect refusal(`"a": {"premade": true, "parts": ["a"]}`) == "a recipe contains itself: a > a"
   expect refusal(`"a": {"premade": true, "parts": ["b"]}, "b": {"premade": false, "parts": ["a"]}`)
