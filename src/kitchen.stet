@@ -36,7 +36,10 @@ pub fn Kitchen.parse(source: [u8]) -> Kitchen {
     every _, shared in result.equipment { result.declares(shared.allergens else []) }
   }
 
-  kitchen = json.decode_strict<Kitchen>(source) catch e { fail KitchenError { message: "{e}" } }
+  kitchen = json.decode_strict<Kitchen>(source) catch e {
+    fail KitchenError { message: e.public_message() }
+  }
+
   for name, food in kitchen.foods { kitchen.check_allergens(name, food.allergens else []) }
   for name, shared in kitchen.equipment { kitchen.check_allergens(name, shared.allergens else []) }
   kitchen.check_no_cycle()
