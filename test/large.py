@@ -4,6 +4,7 @@
 import json
 import os
 import subprocess
+import time
 from pathlib import Path
 
 
@@ -35,6 +36,25 @@ def large_menu(dish_count=100, topping_count=30):
     ], lines[-5:]
 
 
+def seconds_per_order(dish_count, modifier_count):
+    modifiers = {f"M{number}": {"label": f"extra {number}", "add": "salt"} for number in range(modifier_count)}
+    dishes = {f"dish {number}": {"flags": [], "modifiers": list(modifiers)} for number in range(dish_count)}
+    foods = {name: {"allergens": []} for name in [*dishes, "salt"]}
+    orders = dish_count * (1 + modifier_count * (modifier_count + 1) // 2)
+
+    start = time.monotonic()
+    code, lines = run(dishes, modifiers, foods, "compare", "--differences")
+    assert (code, lines[0]) == (0, f"{orders:,} orders compared")
+    return (time.monotonic() - start) / orders
+
+
+def many_modifiers():
+    """An order takes about as long, however many other modifiers its dish offers."""
+    few = seconds_per_order(dish_count=800, modifier_count=10)
+    many = seconds_per_order(dish_count=1, modifier_count=300)
+    assert many < 5 * few, f"each order took {many / few:.1f} times as long"
+
+
 def deep_recipe(depth=1000):
     """Each level has two recipes that share the next two, so there are 2**depth routes to the milk."""
     foods = {f"{side}{depth}": {"allergens": ["milk"]} for side in "ab"}
@@ -50,4 +70,5 @@ def deep_recipe(depth=1000):
 
 
 large_menu()
+many_modifiers()
 deep_recipe()
