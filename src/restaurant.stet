@@ -2,7 +2,7 @@
 import ./comparison { Comparison, History }
 import ./kitchen { Kitchen }
 import ./order { Order }
-import ./terminal { Menu }
+import ./terminal { Menu, OrderTerminal }
 
 pub type Restaurant { pub readonly menu: Menu, pub readonly kitchen: Kitchen }
 
@@ -46,6 +46,9 @@ pub fn Restaurant.compare(self, keyed_dish: Str, keyed: [Text]) -> Comparison {
   claim if succeeds {
     result == Comparison.of(@kitchen, result.order, result.history)
   }
+
+  // This runs for every pair of modifiers, so it never has the Python list what the menu offers.
+  claim never uses OrderTerminal except [Menu.dish_name, Menu.look_up, Menu.flag_history]
 
   dish = @menu.dish(keyed_dish).name
   modifiers = keyed.map(key => @menu.look_up(dish, key))

@@ -43,6 +43,10 @@ class Menu:
         return to_dish(self._menu.dish(keyed))
 
     @menu_errors()
+    def dish_name(self, keyed: str) -> str:
+        return self._menu.dish(keyed).name
+
+    @menu_errors()
     def look_up(self, dish: str, keyed: str) -> Modifier:
         return to_modifier(self._menu.look_up(self._menu.dish(dish), keyed))
 

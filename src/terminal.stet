@@ -16,6 +16,7 @@ pub port OrderTerminal {
   Menu.flag_names(self) readonly -> List<Text>
   Menu.dishes(self) readonly -> List<Dish>
   Menu.dish(self, keyed: Str) readonly -> Dish fails MenuError
+  Menu.dish_name(self, keyed: Str) readonly -> Text fails MenuError
 
   // Finds one of a dish's modifiers by its code, its label or an alias.
   Menu.look_up(self, dish: Str, keyed: Str) readonly -> Modifier fails MenuError
