@@ -21,12 +21,12 @@ pub fn Restaurant.compare(self, keyed_dish: Str, keyed: [Text]) -> Comparison {
   // The order that's worked out is the one that was keyed in: the menu's answer for the dish, and
   // its answer for each modifier, in the same sequence and with none left out.
   claim if succeeds {
-    last Menu.dish(_, asked) returned found
+    last Menu.dish_name(_, asked) returned name
       and asked == keyed_dish
-      and found.name == result.order.dish
+      and name == result.order.dish
   }
 
-  claim before Menu.look_up(_, name, _) { last Menu.dish returned found and found.name == name }
+  claim before Menu.look_up(_, name, _) { last Menu.dish_name returned found and found == name }
   claim if succeeds {
     Menu.look_up.calls.size == keyed.size
       and result.order.modifiers.size == keyed.size
@@ -50,7 +50,7 @@ pub fn Restaurant.compare(self, keyed_dish: Str, keyed: [Text]) -> Comparison {
   // This runs for every pair of modifiers, so it never has the Python list what the menu offers.
   claim never uses OrderTerminal except [Menu.dish_name, Menu.look_up, Menu.flag_history]
 
-  dish = @menu.dish(keyed_dish).name
+  dish = @menu.dish_name(keyed_dish)
   modifiers = keyed.map(key => @menu.look_up(dish, key))
   history = History.of(@menu.flag_history(dish, keyed)) else panic("a history has the plain dish")
   Comparison.of(@kitchen, Order { dish, modifiers }, history)

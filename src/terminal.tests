@@ -7,6 +7,7 @@ test "the menu lists its flags, its dishes and their modifiers" {
   menu = diner()
   expect menu.flag_names().size == 9
   expect menu.dishes().map(dish => dish.name) == ["chicken sandwich", "fish and chips", "tofu bowl"]
+  expect menu.dish_name("Tofu  Bowl") == "tofu bowl"
   expect menu.dish("Tofu  Bowl") == Dish {
     name: "tofu bowl",
     modifiers: [

@@ -50,7 +50,7 @@ def seconds_per_order(dish_count, modifier_count):
 
 def many_modifiers():
     """An order takes about as long, however many other modifiers its dish offers."""
-    few = seconds_per_order(dish_count=800, modifier_count=10)
+    few = seconds_per_order(dish_count=300, modifier_count=10)
     many = seconds_per_order(dish_count=1, modifier_count=300)
     assert many < 5 * few, f"each order took {many / few:.1f} times as long"
 
