@@ -50,19 +50,12 @@ fn report_lines(kitchen: Kitchen, comparison: Comparison, detail: Detail) -> Lis
     }
   }
 
-  // Only `compare` leaves an allergen out, and only one whose warning hasn't changed.
-  claim every allergen in comparison.allergens() {
-    if detail is :every_warning or comparison.verdict(allergen) is not :kept {
-      every line in allergen_lines(
-        kitchen,
-        comparison,
-        removals.losses(kitchen, comparison.order),
-        allergen,
-      ) {
-        result.has(line)
-      }
-    }
-  }
+  // The report ends with the allergens' lines, each one's together and with its heading first, so
+  // no source is read as another allergen's.
+  spec lost = removals.losses(kitchen, comparison.order)
+  spec paragraphs = shown_allergens(comparison, detail)
+    .flat_map(allergen => allergen_lines(kitchen, comparison, lost, allergen))
+  claim result.size >= paragraphs.size and result[result.size - paragraphs.size..] == paragraphs
 
   order = comparison.order
   var lines: List<Text> = [
@@ -78,12 +71,18 @@ fn report_lines(kitchen: Kitchen, comparison: Comparison, detail: Detail) -> Lis
   }
 
   losses = removals.losses(kitchen, order)
-  for allergen in comparison.allergens() {
-    if detail is :changed_warnings and comparison.verdict(allergen) is :kept { continue }
-    lines.append(allergen_lines(kitchen, comparison, losses, allergen))
+  lines + shown_allergens(comparison, detail)
+    .flat_map(allergen => allergen_lines(kitchen, comparison, losses, allergen))
+}
+
+fn shown_allergens(comparison: Comparison, detail: Detail) -> List<Text> {
+  // Only `compare` leaves an allergen out, and only one whose warning hasn't changed.
+  claim every allergen in comparison.allergens() {
+    result.has(allergen) or (detail is :changed_warnings and comparison.verdict(allergen) is :kept)
   }
 
-  lines
+  comparison.allergens()
+    .filter(allergen => detail is :every_warning or comparison.verdict(allergen) is not :kept)
 }
 
 // What became of one allergen's warning, and why.
