@@ -94,6 +94,9 @@ any kitchen and any number of modifiers, in every run that finishes.
 **The output and the exit codes**
 - `order` prints that report. It then exits with 1 if the result is incomplete or has a CAN'T REMOVE
   line, and otherwise with 0.
+- For a dish that it compares, `compare` works out the plain order, each modifier, and each pair in
+  both sequences. `--differences` never skips the report on a counted order that's incomplete, or
+  lacks an old flag for something that's carried.
 - Once it has printed its counts, `compare` exits with 1 just if an order that it counted is
   incomplete, or lacks an old flag for something that's carried.
 
@@ -114,7 +117,8 @@ up to eight modifiers in an order. With the example tests, that's the only check
 - The first two lines, the "old flag" lines, the "finds no" lines, the reason that a CAN'T REMOVE
   line gives, and that every source that was taken away is listed, and not just one.
 - That a source is shown by its shortest route, and once for each premade recipe that holds it.
-- Which orders `compare` tries, that it prints their reports, and its counts.
+- Which dishes `compare` goes through, that it counts the orders that it works out, and that it
+  prints their reports and the right counts.
 
 Scripts in test/ check size: 46,600 orders take about 10 seconds, and a recipe 1,000 levels deep
 takes under one.

@@ -99,6 +99,11 @@ fn print_comparisons(
   options: Compare,
   print: fn([u8]) fails io.Error,
 ) -> Tally {
+  // An order that could make someone ill always gets its report, even with --differences.
+  claim after Tally.add(_, found) returned _ {
+    if survey.is_dangerous(found) { report.describe(_, found, _) called }
+  }
+
   var tally = Tally {}
   for dish in dishes {
     invariant tally.has_danger() == has_found_danger()

@@ -4,13 +4,42 @@ import ./hazards { has_hazard }
 import ./restaurant { Restaurant }
 import ./terminal { Dish }
 
+spec fn has_tried(dish: Dish, labels: [Text]) -> Bool {
+  any Restaurant.compare(_, name, keyed) returned _ { name == dish.name and keyed == labels }
+}
+
+// Whether a modifier was tried, in both sequences, with each later one that comes before `end`.
+spec fn is_paired(dish: Dish, first: Int, end: Int) -> Bool {
+  every second in first + 1..end {
+    if 0 <= first < second < dish.modifiers.size {
+      has_tried(dish, [dish.modifiers[first].label, dish.modifiers[second].label])
+        and has_tried(dish, [dish.modifiers[second].label, dish.modifiers[first].label])
+    }
+  }
+}
+
 pub fn each_comparison<E>(restaurant: Restaurant, dish: Dish, visit: fn(Comparison) fails E) {
+  // No single modifier is skipped, and no pair in either sequence.
+  claim if succeeds { has_tried(dish, []) }
+  claim if succeeds {
+    every modifier in dish.modifiers { has_tried(dish, [modifier.label]) }
+  }
+
+  claim if succeeds {
+    every first in 0..dish.modifiers.size { is_paired(dish, first, dish.modifiers.size) }
+  }
+
   labels = dish.modifiers.map(modifier => modifier.label)
   visit(restaurant.compare(dish.name, []))
   for label in labels { visit(restaurant.compare(dish.name, [label])) }
 
   for at, first in labels {
-    for second in labels[at + 1..] {
+    invariant every done in 0..at { is_paired(dish, done, labels.size) }
+
+    for later, second in labels[at + 1..] {
+      invariant every done in 0..at { is_paired(dish, done, labels.size) }
+      invariant is_paired(dish, at, at + 1 + later)
+
       forward = restaurant.compare(dish.name, [first, second])
       visit(forward)
 
