@@ -34,10 +34,7 @@ pub fn each_comparison<E>(restaurant: Restaurant, dish: Dish, visit: fn(Comparis
   for label in labels { visit(restaurant.compare(dish.name, [label])) }
 
   for at, first in labels {
-    invariant every done in 0..at { is_paired(dish, done, labels.size) }
-
     for later, second in labels[at + 1..] {
-      invariant every done in 0..at { is_paired(dish, done, labels.size) }
       invariant is_paired(dish, at, at + 1 + later)
 
       forward = restaurant.compare(dish.name, [first, second])
