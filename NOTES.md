@@ -4,6 +4,10 @@
 - **What does shared equipment carry?** Only what the kitchen file declares for it. Nothing is inferred from the other dishes that use it.
 - **Is an order refused if it asks to remove something from a premade sauce?** It's still answered. The ingredient stays, with its warnings, and the answer says that it can't be removed.
 - **May an incomplete result lose a warning?** No. If the plain dish had a warning, or the old routine raised it at any point in the order, it stays as "unconfirmed", since the missing information might be its source.
+- **Is a modifier that names no food missing information?** No. It's taken to change nothing, as "well done" doesn't. So an "add shrimp" that has neither `add` nor `plus` gives a complete result with no shellfish. The safer choice is to call that incomplete, but then the menu has to mark the harmless ones.
+- **Does a removal apply everywhere that it could?** It applies to every made-to-order recipe in the dish, or if the dish lacks the food, to every added one. So "no butter" on toast and mash lifts the milk warning, which is wrong if the cook only leaves it off the toast. A modifier could instead name the recipe that it's about.
+- **Is one route to a source enough?** If toast and mash both have butter, only the toast is named, on the "from" line and on the "took away" line, so the mash can look free of milk. The warning itself is right. There can be too many routes to list, but each recipe that holds the source could be named.
+- **Should a substitute that contains the food it replaces be pointed out?** It isn't. Garlic sauce in place of butter keeps its milk warning, but gets no CAN'T REMOVE line, and `order` exits with 0.
 
 ## Rules that must always hold
 1. I'm warned of an allergen as long as any ingredient that's left, however deeply nested, or any shared equipment that it's cooked on, carries it.
@@ -21,6 +25,7 @@
 - A source is shown by its shortest route: once if it's loose, and once for each outermost premade recipe that holds it.
 - A warning that's unconfirmed on the plain dish is lifted once all that lacks information is off. The answer names those things, and the modifiers that took them away.
 - `compare` lists a pair in its second sequence too only if the old routine's flags differ between the two.
+- A dish that's named twice to `compare` is listed and counted twice.
 - Dishes and modifiers are keyed in without regard to case or extra spaces. Names of foods, equipment and allergens have to match exactly, within and between the files.
 - A control character in a name is printed as U+FFFD, so that it can't start a line or erase one.
 - A recipe that contains itself is refused, and so is a modifier that sets an old flag without saying what it adds.

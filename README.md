@@ -27,15 +27,18 @@ tmp/main.foreign, which has to stay beside it.
       2 incomplete
 
 - `order DISH [MODIFIER...]` shows every warning of one order, with its sources. It exits with 1 if
-  the result is incomplete, or if a food that was to be removed is still there.
+  the result is incomplete, or if a food that was to be removed is still there, other than in its
+  substitute.
 - `compare [DISH...]` tries each dish plain, with each modifier and with each pair. It shows the
   source of every warning that differs from the old routine's or from the plain dish's.
   `--differences` leaves out the complete orders on which the two routines agree. It exits with 1 if
   the old routine lacks a warning anywhere, or if any result is incomplete.
-- Both exit with 2 for a bad file or command line, or a name that isn't on the menu.
+- Both exit with 2 for a bad file or command line, a name that isn't on the menu, or output that
+  can't be written. But a closed pipe ends `compare` quietly, with 141.
 
 ## The two files
-examples/ has one of each. An unknown field, a repeated key or an undeclared allergen is refused.
+examples/ has one of each. An unknown field, a repeated key or an undeclared allergen is refused,
+though the fields of a modifier that no dish offers aren't looked at.
 
 **The menu** is the old terminal's. It declares its `flags`, which the kitchen has to declare too.
 
@@ -82,13 +85,14 @@ any kitchen and any number of modifiers, in every run that finishes.
 **The reasons**
 - Each food or piece of equipment that carries a warning has a "from" line, and each that lacks
   information has a line too. `compare` leaves out only the warnings that are kept unchanged. Every
-  "from" line under an allergen names a source that's on the plate, and carries it.
+  "from" line under an allergen names a source that's on the plate, and carries it. A line shows
+  one route, so another recipe that has the same food may not be named.
 - An allergen of the plain dish that nothing carries any more has a "took away" line. Each of those
   names a source that's gone, and a modifier that removes a food on its route.
 - A warning that differs from the plain dish's has a line, even if the plain dish's was unconfirmed.
   If it was, and is now gone, the "took away" lines name what lacked information.
-- A removal gets a CAN'T REMOVE line just when its food is still served, other than in its own
-  substitute.
+- A removal gets a CAN'T REMOVE line if its food is still served, other than in the food that it
+  puts in its place.
 - No name from a file can break a line of the report in two.
 
 **The output and the exit codes**
@@ -120,7 +124,8 @@ up to eight modifiers in an order. With the example tests, that's the only check
 - Which dishes `compare` goes through, that it counts the orders that it works out, and that it
   prints their reports and the right counts.
 
-Scripts in test/ check size: 46,600 orders take about 10 seconds, and a recipe 1,000 levels deep
-takes under one.
+Scripts in test/ check size: 46,600 orders take from 10 to 45 seconds, by the machine, and an order
+is no slower if its dish offers 300 modifiers. A recipe 1,000 levels deep takes under a second, but
+time and memory grow with the square of the depth.
 
 Nothing can check that the kitchen file is true to the kitchen.
