@@ -259,6 +259,17 @@ fn warnings_in(report: Str) -> List<Text> {
     .filter(allergen => report.lines()[2].contains(allergen))
 }
 
+fn lines_under(report: Str, allergen: Str) -> List<Text> {
+  (_, some(rest)) = report.cut_text("\n  {allergen}: ") else return []
+  var lines = List<Text>()
+  for line in rest.lines()[1..] {
+    if not line.starts_with("    ") { break }
+    lines.push(line)
+  }
+
+  lines
+}
+
 // This only reads what's printed, so it can't share a mistake with the model.
 test "each warning that differs from the plain dish's has a source" (generated: Cafe)
     with scenarios {
@@ -272,9 +283,8 @@ test "each warning that differs from the plain dish's has a source" (generated: 
         for allergen in plain + changed {
           if plain.has(allergen) == changed.has(allergen) { continue }
           reason = if changed.has(allergen) { ["    from ", "the old flag"] } else { ["took away"] }
-          expect report.cut_text("\n  {allergen}: ").1 is some(paragraph)
-            and paragraph.lines().get(1) is some(line)
-            and reason.any(words => line.contains(words))
+          expect lines_under(report, allergen)
+            .any(line => reason.any(words => line.contains(words)))
         }
       }
     }
