@@ -222,6 +222,59 @@ test "compare prints nothing if any dish isn't on the menu" with scenarios {
   })
 }
 
+const steakhouse_menu = """
+  \{
+    "flags": ["gluten", "milk"],
+    "modifiers": \{
+      "NOBTR": \{"label": "no butter", "remove": "butter", "minus": ["milk"]},
+      "SHRMP": \{"label": "add shrimp"},
+      "WDONE": \{"label": "well done"}
+    },
+    "dishes": \{
+      "steak plate": \{"flags": ["gluten", "milk"], "modifiers": ["NOBTR", "SHRMP", "WDONE"]}
+    }
+  }
+  """
+
+const steakhouse_kitchen = """
+  \{
+    "allergens": ["gluten", "milk", "shellfish"],
+    "foods": \{
+      "steak plate": \{"premade": false, "parts": ["steak", "toast", "mash"]},
+      "toast": \{"premade": false, "parts": ["bread", "butter"]},
+      "mash": \{"premade": false, "parts": ["potato", "butter"]},
+      "steak": \{"allergens": []},
+      "bread": \{"allergens": ["gluten"]},
+      "butter": \{"allergens": ["milk"]},
+      "potato": \{"allergens": []}
+    }
+  }
+  """
+
+fn with_steakhouse(scene: fn()) {
+  files: List<(Str, [u8])> = [("menu", steakhouse_menu), ("kitchen", steakhouse_kitchen)]
+  scenarios.run(main, autostart: false, files: files, scene)
+}
+
+test "the toast and the mash are both named for their butter" with scenarios {
+  stdout = """
+    steak plate + no butter
+      old: gluten
+      new: gluten
+      gluten: kept
+        from steak plate > toast > bread
+      milk: removed
+        "no butter" took away steak plate > toast > butter
+        "no butter" took away steak plate > mash > butter
+
+    """
+  with_steakhouse(() => {
+    expect lines_under(allergens("order 'steak plate'").stdout, "milk")
+      == ["    from steak plate > toast > butter", "    from steak plate > mash > butter"]
+    expect allergens("order 'steak plate' 'no butter'") == CommandResult { stdout }
+  })
+}
+
 fn with_cafe(generated: Cafe, scene: fn()) {
   menu = generated.menu_file()
   kitchen = generated.kitchen_file()
