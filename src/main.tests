@@ -344,6 +344,43 @@ test "each warning that differs from the plain dish's has a source" (generated: 
   })
 }
 
+// If any lines show a route after `lead`, those are all real, and name each food on any real route.
+fn expect_every_holder(lines: [Text], lead: Str, real: [Text]) {
+  shown = lines.filter_map(line => line.cut_text(lead).1.map(place => "{place}"))
+  if shown.is_empty() { return }
+  expect shown.filter(place => not real.has(place)) == []
+  for food in cafe.Food.all {
+    expect shown.any(place => place.contains(food.name))
+      == real.any(place => place.contains(food.name))
+  }
+}
+
+// This doesn't depend on which routes the model would choose to show.
+test "every recipe that holds a source is named, by a real route" (generated: Cafe, codes: Codes)
+    with scenarios {
+  with_cafe(generated, () => {
+    for count in 0..=codes.size {
+      ticket = Ticket { cafe: generated, dish: :burger, codes: codes[..count] }
+      report = allergens("order burger {ticket.codes.map(code => code.name).join(" ")}").stdout
+      gaps = report.lines().map(line => "{line}")
+      expect_every_holder(gaps, "is missing for ", ticket.every_place(none, is_whole: false))
+
+      for allergen in cafe.Allergen.all {
+        lines = lines_under(report, allergen.name)
+        expect_every_holder(lines, "from ", ticket.every_place(allergen, is_whole: false))
+
+        var lost = ticket.every_place(allergen, is_whole: true)
+        unknown = ", whose information is missing"
+        if lines.any(line => line.ends_with(unknown)) {
+          lost.append(ticket.every_place(none, is_whole: true).map(place => place + unknown))
+        }
+
+        expect_every_holder(lines, "took away ", lost)
+      }
+    }
+  })
+}
+
 // The proof of this takes for granted that the Python raises the same flags in any sequence.
 test "the new warnings are the same in any sequence" (generated: Cafe, codes: Codes)
     with scenarios {

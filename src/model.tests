@@ -99,6 +99,15 @@ fn Ticket.places(self, allergen: Allergen?) -> List<Text> {
   )
 }
 
+// Every route to an allergen, however long, either in what's left or before anything is taken off.
+pub fn Ticket.every_place(self, allergen: Allergen?, is_whole: Bool) -> List<Text> {
+  @servings()
+    .flat_map(
+      serving => all_routes(@cafe, [serving.food], if is_whole { [] } else { serving.removed })
+    )
+    .flat_map(route => places(@cafe, route, allergen))
+}
+
 fn Ticket.is_incomplete(self) -> Bool { not @places(none).is_empty() }
 
 fn quoted(code: Code) -> Text { "\"change {code.name}\"" }
