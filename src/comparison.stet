@@ -1,7 +1,7 @@
 // Sets an order's new warnings beside the old routine's, and beside the plain dish's.
 import ./hazards { Hazard, Source, has_hazard, sources_in }
 import ./kitchen { Kitchen }
-import ./order { Order }
+import ./order { Helping, Order }
 
 part proofs/comparison
 
@@ -45,6 +45,7 @@ table verdict(is_carried: Bool, is_complete: Bool, flag: OldFlag, plain: PlainWa
 pub type Comparison {
   pub readonly order: Order,
   pub readonly history: History,
+  pub readonly helpings: List<Helping>,
   pub readonly sources: List<Source>,
   pub readonly plain_sources: List<Source>,
 }
@@ -54,11 +55,15 @@ pub fn Comparison.of(kitchen: Kitchen, order: Order, history: History) -> Compar
   claim result.sources == sources_in(kitchen, order.helpings(kitchen))
   claim result.plain_sources == sources_in(kitchen, Order { dish: order.dish }.helpings(kitchen))
   claim result.order == order and result.history == history
+  claim result.helpings == order.helpings(kitchen)
 
+  helpings = order.helpings(kitchen)
+  sources = sources_in(kitchen, helpings)
   Comparison {
     order,
     history,
-    sources: sources_in(kitchen, order.helpings(kitchen)),
+    helpings,
+    sources,
     plain_sources: sources_in(kitchen, Order { dish: order.dish }.helpings(kitchen)),
   }
 }

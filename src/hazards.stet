@@ -80,7 +80,7 @@ fn equipment_hazards(shared: Equipment) -> List<Hazard> {
 }
 
 // The hazards of the last food on a route, apart from those of its parts.
-fn sources_at(kitchen: Kitchen, name: Text, route: Route) -> List<Source> {
+pub fn sources_at(kitchen: Kitchen, name: Text, route: Route) -> List<Source> {
   claim every source in result {
     source.route == route and brings(kitchen, name, source.equipment, source.hazard)
   }

@@ -24,15 +24,15 @@ fn all_routes(cafe: Cafe, route: Route, removed: [Food]) -> List<Route> {
   routes
 }
 
+fn has_same_end(cafe: Cafe, one: Route, other: Route) -> Bool {
+  end_of(one) == end_of(other) and seal(cafe, one) == seal(cafe, other)
+}
+
 // A shortest route to each food: once if it's loose, and once for each seal.
 fn shown_routes(cafe: Cafe, top: Food, removed: [Food]) -> List<Route> {
   var shown = List<Route>()
   for route in all_routes(cafe, [top], removed).sorted_by(route => route.size) {
-    if not shown.any(
-      other => end_of(other) == end_of(route) and seal(cafe, other) == seal(cafe, route)
-    ) {
-      shown.push(route)
-    }
+    if not shown.any(other => has_same_end(cafe, other, route)) { shown.push(route) }
   }
 
   shown
@@ -91,12 +91,55 @@ fn once_each(lines: [Text]) -> List<Text> {
   kept
 }
 
+// A route in one of the servings, and how its line ends.
+data Find { serving: Int, route: Route, allergen: Allergen?, place: Text }
+
+fn finds(cafe: Cafe, serving: Int, route: Route, allergen: Allergen?) -> List<Find> {
+  places(cafe, route, allergen).map(place => Find { serving, route, allergen, place })
+}
+
+// Each source's shortest route, and then a shortest one through each recipe that isn't named yet.
+fn shown_finds(cafe: Cafe, servings: [Serving], allergens: [Allergen?]) -> List<Find> {
+  reached = servings.map(serving => shown_routes(cafe, serving.food, serving.removed))
+  var shown = List<Find>()
+  for allergen in allergens {
+    for at, routes in reached {
+      for route in routes { shown.append(finds(cafe, at, route, allergen)) }
+    }
+  }
+
+  // Every route is a candidate, for the recipe at each depth on it.
+  var candidates = List<(Find, Int)>()
+  for at, serving in servings {
+    for route in all_routes(cafe, [serving.food], serving.removed) {
+      for find in allergens.flat_map(allergen => finds(cafe, at, route, allergen)) {
+        for depth in 0..route.size { candidates.push((find, depth)) }
+      }
+    }
+  }
+
+  // Ties go to the recipe that's reached first, and then to the source that is, and so on upward.
+  candidates.sort_by(((find, depth)) => {
+    turns = turns_on(cafe, reached[find.serving], find.route)
+    (find.route.size, find.place.contains("shared"), find.serving, turns[depth], turns.reversed())
+  })
+
+  for (find, depth) in candidates {
+    if not shown.any(earlier => earlier.route.has(find.route[depth])) { shown.push(find) }
+  }
+
+  shown
+}
+
+// How soon each food on a route is reached.
+fn turns_on(cafe: Cafe, reached: [Route], route: Route) -> List<Int> {
+  List.filled_by(route.size, depth => {
+    reached.find_where(other => has_same_end(cafe, other, route[..depth + 1])) else panic("no way")
+  })
+}
+
 fn Ticket.places(self, allergen: Allergen?) -> List<Text> {
-  once_each(
-    @servings()
-      .flat_map(serving => shown_routes(@cafe, serving.food, serving.removed))
-      .flat_map(route => places(@cafe, route, allergen))
-  )
+  once_each(shown_finds(@cafe, @servings(), [allergen]).map(find => find.place))
 }
 
 // Every route to an allergen, however long, either in what's left or before anything is taken off.
@@ -142,19 +185,17 @@ fn Ticket.old_flag_lines(self, allergen: Allergen) -> List<Text> {
   if flag.is_set { ["the old flag is on the dish's menu entry"] } else { [] }
 }
 
-fn Ticket.took_away_lines(self, allergen: Allergen?) -> List<Text> {
+fn Ticket.took_away_lines(self, allergens: [Allergen?]) -> List<Text> {
+  servings = @servings()
+  whole = servings.map(serving => Serving { ..serving, removed: [] })
   var lines = List<Text>()
-  for serving in @servings() {
-    for route in shown_routes(@cafe, serving.food, []) {
-      // Nothing that's left has the allergen, so the route was cut, at its first removed food.
-      for place in places(@cafe, route, allergen) {
-        cut = route[1..].first_where(food => serving.removed.has(food))
-          else panic("it's still there")
-        code =
-          @codes.first_where(code => @cafe.change(code).removes == cut) else panic("no remover")
-        lines.push("{quoted(code)} took away {place}")
-      }
-    }
+  for find in shown_finds(@cafe, whole, allergens) {
+    // Nothing that's left has the allergen, so the route was cut, at its first removed food.
+    cut = find.route[1..].first_where(food => servings[find.serving].removed.has(food))
+      else panic("it's still there")
+    code = @codes.first_where(code => @cafe.change(code).removes == cut) else panic("no remover")
+    ending = if find.allergen is none { ", whose information is missing" } else { "" }
+    lines.push("{quoted(code)} took away {find.place}{ending}")
   }
 
   once_each(lines)
@@ -207,11 +248,10 @@ fn Ticket.paragraph(self, allergen: Allergen) -> Paragraph? {
     return Paragraph { warning, heading: "{heading} by the old routine", details }
   }
 
-  var losses = @took_away_lines(allergen)
   was_in_doubt = not is_in_plain_dish and plain.old_flag(allergen).is_set and plain.is_incomplete()
-  if was_in_doubt and not @is_incomplete() {
-    losses.append(@took_away_lines(none).map(line => "{line}, whose information is missing"))
-  }
+  var gone: List<Allergen?> = [allergen]
+  if was_in_doubt and not @is_incomplete() { gone.push(none) }
+  losses = @took_away_lines(gone)
 
   if @is_incomplete() and (flag.was_ever_set or is_in_plain_dish) {
     Paragraph {

@@ -51,6 +51,14 @@ fn Portion.seal(self, kitchen: Kitchen) -> Text? {
   if @sealed_in is none and kitchen.is_premade(@food) { @food } else { @sealed_in }
 }
 
+// The parts of a portion that stay on the plate.
+pub fn Portion.parts(self, kitchen: Kitchen, removed: [Text]) -> List<Portion> {
+  sealed_in = @seal(kitchen)
+  kitchen.parts_of(@food)
+    .filter(food => sealed_in is not none or not removed.has(food))
+    .map(food => Portion { food, sealed_in })
+}
+
 // Returns all that's left of `top`, itself included, each with a shortest route to it. A portion is
 // followed only once, since recipes that share parts can have exponentially many routes.
 pub fn what_is_left(kitchen: Kitchen, top: Text, removed: [Text]) -> Map<Portion, Route> {

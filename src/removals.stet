@@ -1,5 +1,6 @@
 // Explains what an order's removals did, and what they couldn't do. No warning depends on this.
 import ./hazards { Hazard, Source, has_hazard, is_in, sources_in }
+import ./holders
 import ./kitchen { Kitchen }
 import ./order { Helping, Order }
 import ./plate { Portion, Route }
@@ -65,13 +66,26 @@ fn losses_in(kitchen: Kitchen, order: Order, helping: Helping) -> List<Loss> {
     }
 
     proof remains_if_uncut(kitchen, helping.food, helping.removed, source.route)
-    food = first_taken_off(kitchen, source.route, helping.removed) else continue
-    modifier = order.modifiers.first_where(modifier => modifier.removes == food)
-      else panic("only a modifier removes a food")
-    found.push(Loss { source, label: modifier.label })
+    if loss_of(kitchen, order, helping, source) is some(loss) { found.push(loss) }
   }
 
   found
+}
+
+// The losses that name the other recipes that held these hazards, which are all off the plate.
+pub fn lost_detours(kitchen: Kitchen, order: Order, gone: [Hazard], shown: [Loss]) -> List<Loss> {
+  helpings = order.helpings(kitchen)
+  whole = helpings.map(helping => Helping { food: helping.food, removed: [] })
+  holders.detours(kitchen, whole, gone, shown.map(loss => loss.source))
+    .filter_map(detour => loss_of(kitchen, order, helpings[detour.helping], detour.source))
+}
+
+// Puts a source of the whole helping down to the modifier that took it away, if one did.
+fn loss_of(kitchen: Kitchen, order: Order, helping: Helping, source: Source) -> Loss? {
+  food = try first_taken_off(kitchen, source.route, helping.removed)
+  modifier = order.modifiers.first_where(modifier => modifier.removes == food)
+    else panic("only a modifier removes a food")
+  Loss { source, label: modifier.label }
 }
 
 fn first_taken_off(kitchen: Kitchen, route: Route, removed: [Text]) -> Text? {

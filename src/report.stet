@@ -2,7 +2,9 @@
 import printf
 import ./comparison { Comparison, Verdict }
 import ./hazards { Hazard, Source, has_hazard }
+import ./holders
 import ./kitchen { Kitchen }
+import ./order { Order }
 import ./removals { Loss, Snag }
 
 part proofs/report
@@ -133,13 +135,9 @@ fn allergen_lines(
   if verdict is :absent { return [] }
   var lines: List<Text> = ["  {allergen}: {verdict_text(verdict)}"]
   if verdict is :removed | :dropped | :unconfirmed {
-    lines.append(loss_lines(kitchen, losses, :allergen(allergen)))
+    lines.append(loss_lines(kitchen, comparison.order, losses, gone_with(comparison, allergen)))
   } else {
     lines.append(source_lines(kitchen, comparison, :allergen(allergen)))
-  }
-
-  if not verdict.is_warning and comparison.plain_warning(allergen) is :in_doubt {
-    lines.append(loss_lines(kitchen, losses, :missing_information))
   }
 
   if verdict is :restored | :dropped | :unconfirmed
@@ -148,6 +146,13 @@ fn allergen_lines(
   }
 
   lines
+}
+
+// What the "took away" lines are about, under an allergen that nothing carries.
+fn gone_with(comparison: Comparison, allergen: Text) -> List<Hazard> {
+  is_doubt_gone =
+    comparison.plain_warning(allergen) is :in_doubt and not comparison.verdict(allergen).is_warning
+  if is_doubt_gone { [:allergen(allergen), :missing_information] } else { [:allergen(allergen)] }
 }
 
 fn listed(names: [Text]) -> Text {
@@ -245,7 +250,9 @@ fn source_lines(kitchen: Kitchen, comparison: Comparison, hazard: Hazard) -> Lis
     }
   }
 
-  sources = comparison.sources.filter(source => source.hazard == hazard)
+  shortest = comparison.sources.filter(source => source.hazard == hazard)
+  detours = holders.detours(kitchen, comparison.helpings, [hazard], shortest)
+  sources = shortest + detours.map(detour => detour.source)
   Set.of(sources.map(source => source_line(kitchen, source))).into_list()
 }
 
@@ -254,18 +261,19 @@ fn source_line(kitchen: Kitchen, source: Source) -> Text {
   "    {lead} {source_text(kitchen, source)}"
 }
 
-fn loss_lines(kitchen: Kitchen, losses: [Loss], hazard: Hazard) -> List<Text> {
+fn loss_lines(kitchen: Kitchen, order: Order, losses: [Loss], gone: [Hazard]) -> List<Text> {
   claim every loss in losses {
-    if loss.source.hazard == hazard { result.has(loss_line(kitchen, loss)) }
+    if gone.has(loss.source.hazard) { result.has(loss_line(kitchen, loss)) }
   }
 
   claim every line in result {
     any loss in losses {
-      loss.source.hazard == hazard and line == loss_line(kitchen, loss)
+      gone.has(loss.source.hazard) and line == loss_line(kitchen, loss)
     }
   }
 
-  lost = losses.filter(loss => loss.source.hazard == hazard)
+  shortest = gone.flat_map(hazard => losses.filter(loss => loss.source.hazard == hazard))
+  lost = shortest + removals.lost_detours(kitchen, order, gone, shortest)
   Set.of(lost.map(loss => loss_line(kitchen, loss))).into_list()
 }
 

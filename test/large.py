@@ -68,6 +68,14 @@ def deep_recipe(depth=1000):
     assert code == 0
     assert lines[2:5] == ["  new: milk", "  milk: WRONGLY REMOVED by the old routine", f"    from {route}"]
 
+    # Every recipe is named, and each line names one more.
+    named = set()
+    for line in lines[4:-1]:
+        steps = line.removeprefix("    from ").split(" > ")
+        assert not named.issuperset(steps), line
+        named.update(steps)
+    assert named == foods.keys() - {"b0", f"a{depth}"}
+
 
 large_menu()
 many_modifiers()
