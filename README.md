@@ -85,8 +85,10 @@ any kitchen and any number of modifiers, in every run that finishes.
 **The reasons**
 - Each food or piece of equipment that carries a warning has a "from" line, and each that lacks
   information has a line too. `compare` leaves out only the warnings that are kept unchanged. Every
-  "from" line under an allergen names a source that's on the plate, and carries it. A line shows
-  one route, so another recipe that has the same food may not be named.
+  "from" line under an allergen names a source that's on the plate, and carries it.
+- Every recipe that's left and holds a source, at any depth, is on one of that allergen's "from"
+  lines. The same goes for the "information is missing for" lines, and the "took away" lines name
+  every recipe that held what's gone. Each food on a route that's shown is a part of the one before.
 - An allergen of the plain dish that nothing carries any more has a "took away" line. Each of those
   names a source that's gone, and a modifier that removes a food on its route.
 - A warning that differs from the plain dish's has a line, even if the plain dish's was unconfirmed.
@@ -121,6 +123,7 @@ up to eight modifiers in an order. With the example tests, that's the only check
 - The first two lines, the "old flag" lines, the "finds no" lines, the reason that a CAN'T REMOVE
   line gives, and that every source that was taken away is listed, and not just one.
 - That a source is shown by its shortest route, and once for each premade recipe that holds it.
+  That any further line names a new recipe, by a shortest route through it.
 - Which dishes `compare` goes through, that it counts the orders that it works out, and that it
   prints their reports and the right counts.
 

@@ -51,8 +51,23 @@ fn Portion.seal(self, kitchen: Kitchen) -> Text? {
   if @sealed_in is none and kitchen.is_premade(@food) { @food } else { @sealed_in }
 }
 
+pub spec fn is_kept_part(
+  kitchen: Kitchen,
+  removed: [Text],
+  part: Portion,
+  holder: Portion,
+) -> Bool {
+  is_part(kitchen, part.food, holder.food)
+    and part.sealed_in == holder.seal(kitchen)
+    and (part.sealed_in is not none or not removed.has(part.food))
+}
+
 // The parts of a portion that stay on the plate.
 pub fn Portion.parts(self, kitchen: Kitchen, removed: [Text]) -> List<Portion> {
+  claim every part: Portion {
+    result.has(part) == is_kept_part(kitchen, removed, part, self)
+  }
+
   sealed_in = @seal(kitchen)
   kitchen.parts_of(@food)
     .filter(food => sealed_in is not none or not removed.has(food))
@@ -68,6 +83,8 @@ pub fn what_is_left(kitchen: Kitchen, top: Text, removed: [Text]) -> Map<Portion
       any portion, _ in result { portion.food == route[route.size - 1] }
     }
   }
+
+  claim is_closed(kitchen, top, removed, result)
 
   // Whatever is found remains, by the route that's given for it.
   claim every portion, route in result { leads_to(kitchen, top, removed, route, portion) }

@@ -65,23 +65,73 @@ fn losses_in(kitchen: Kitchen, order: Order, helping: Helping) -> List<Loss> {
       has_loss(found, done.hazard) or is_in(kitchen, helping, done)
     }
 
-    proof remains_if_uncut(kitchen, helping.food, helping.removed, source.route)
     if loss_of(kitchen, order, helping, source) is some(loss) { found.push(loss) }
   }
 
   found
 }
 
+// Whether a recipe held any of these hazards, and they're now all off the plate.
+pub spec fn has_lost_all(
+  kitchen: Kitchen,
+  helpings: [Helping],
+  gone: [Hazard],
+  recipe: Text,
+) -> Bool {
+  (any helping in helpings {
+    holders.holds(kitchen, Helping { food: helping.food, removed: [] }, gone, recipe)
+  })
+    and every helping in helpings {
+      every hazard in gone { not is_served(kitchen, helping, hazard) }
+    }
+}
+
 // The losses that name the other recipes that held these hazards, which are all off the plate.
 pub fn lost_detours(kitchen: Kitchen, order: Order, gone: [Hazard], shown: [Loss]) -> List<Loss> {
+  claim every loss in result {
+    gone.has(loss.source.hazard)
+      and any helping in order.helpings(kitchen) { is_lost(kitchen, order, helping, loss) }
+  }
+
+  claim every recipe: Text {
+    if has_lost_all(kitchen, order.helpings(kitchen), gone, recipe) {
+      (any loss in shown { loss.source.route.has(recipe) })
+        or any loss in result { loss.source.route.has(recipe) }
+    }
+  }
+
   helpings = order.helpings(kitchen)
   whole = helpings.map(helping => Helping { food: helping.food, removed: [] })
-  holders.detours(kitchen, whole, gone, shown.map(loss => loss.source))
-    .filter_map(detour => loss_of(kitchen, order, helpings[detour.helping], detour.source))
+  detours = holders.detours(kitchen, whole, gone, shown.map(loss => loss.source))
+  var found = List<Loss>()
+  for at, detour in detours {
+    invariant every done in detours[..at] {
+      (any loss in found { loss.source == done.source })
+        or any helping in helpings { is_served(kitchen, helping, done.source.hazard) }
+    }
+
+    loss = loss_of(kitchen, order, helpings[detour.helping], detour.source) else continue
+    found.push(loss)
+  }
+
+  prove every recipe: Text {
+    if has_lost_all(kitchen, helpings, gone, recipe) {
+      holders.is_named(shown.map(loss => loss.source), detours, recipe)
+    }
+  }
+
+  found
 }
 
 // Puts a source of the whole helping down to the modifier that took it away, if one did.
 fn loss_of(kitchen: Kitchen, order: Order, helping: Helping, source: Source) -> Loss? {
+  proved require is_in(kitchen, Helping { food: helping.food, removed: [] }, source)
+  claim match result {
+    some(loss) => loss.source == source and is_lost(kitchen, order, helping, loss)
+    none => is_in(kitchen, helping, source)
+  }
+
+  proof remains_if_uncut(kitchen, helping.food, helping.removed, source.route)
   food = try first_taken_off(kitchen, source.route, helping.removed)
   modifier = order.modifiers.first_where(modifier => modifier.removes == food)
     else panic("only a modifier removes a food")

@@ -52,6 +52,12 @@ fn report_lines(kitchen: Kitchen, comparison: Comparison, detail: Detail) -> Lis
     }
   }
 
+  claim if not comparison.is_complete() {
+    every source in shown_sources(kitchen, comparison, :missing_information) {
+      result.has(source_line(kitchen, source))
+    }
+  }
+
   // The report ends with the allergens' lines, each one's together and with its heading first, so
   // no source is read as another allergen's.
   spec lost = removals.losses(kitchen, comparison.order)
@@ -69,7 +75,7 @@ fn report_lines(kitchen: Kitchen, comparison: Comparison, detail: Detail) -> Lis
 
   if not comparison.is_complete() {
     lines.push(incomplete_line)
-    lines.append(source_lines(kitchen, comparison, :missing_information))
+    lines.append(source_lines(kitchen, shown_sources(kitchen, comparison, :missing_information)))
   }
 
   losses = removals.losses(kitchen, order)
@@ -118,12 +124,21 @@ fn allergen_lines(
     }
   }
 
+  // The routes through the other recipes are listed as well.
+  spec served = shown_sources(kitchen, comparison, :allergen(allergen))
+  spec lost = shown_losses(kitchen, comparison.order, losses, gone_with(comparison, allergen))
+  claim if has_hazard(comparison.sources, :allergen(allergen)) {
+    every source in served { result.has(source_line(kitchen, source)) }
+  } else if outcome is not :absent {
+    every loss in lost { result.has(loss_line(kitchen, loss)) }
+  }
+
   // No other source is listed.
   claim every at in 1..result.size {
-    (any source in comparison.sources {
+    (any source in served {
       source.hazard == :allergen(allergen) and result[at] == source_line(kitchen, source)
     })
-      or (any loss in losses {
+      or (any loss in lost {
         (loss.source.hazard == :allergen(allergen)
             or (is_doubt_gone and loss.source.hazard is :missing_information))
           and result[at] == loss_line(kitchen, loss)
@@ -135,9 +150,10 @@ fn allergen_lines(
   if verdict is :absent { return [] }
   var lines: List<Text> = ["  {allergen}: {verdict_text(verdict)}"]
   if verdict is :removed | :dropped | :unconfirmed {
-    lines.append(loss_lines(kitchen, comparison.order, losses, gone_with(comparison, allergen)))
+    gone = gone_with(comparison, allergen)
+    lines.append(loss_lines(kitchen, shown_losses(kitchen, comparison.order, losses, gone)))
   } else {
-    lines.append(source_lines(kitchen, comparison, :allergen(allergen)))
+    lines.append(source_lines(kitchen, shown_sources(kitchen, comparison, :allergen(allergen))))
   }
 
   if verdict is :restored | :dropped | :unconfirmed
@@ -150,6 +166,10 @@ fn allergen_lines(
 
 // What the "took away" lines are about, under an allergen that nothing carries.
 fn gone_with(comparison: Comparison, allergen: Text) -> List<Hazard> {
+  claim every hazard in result {
+    hazard == :allergen(allergen) or not has_hazard(comparison.sources, hazard)
+  }
+
   is_doubt_gone =
     comparison.plain_warning(allergen) is :in_doubt and not comparison.verdict(allergen).is_warning
   if is_doubt_gone { [:allergen(allergen), :missing_information] } else { [:allergen(allergen)] }
@@ -239,20 +259,38 @@ fn old_flag_text(comparison: Comparison, allergen: Text) -> Text? {
   }
 }
 
-fn source_lines(kitchen: Kitchen, comparison: Comparison, hazard: Hazard) -> List<Text> {
+fn shown_sources(kitchen: Kitchen, comparison: Comparison, hazard: Hazard) -> List<Source> {
   claim every source in comparison.sources {
-    if source.hazard == hazard { result.has(source_line(kitchen, source)) }
+    if source.hazard == hazard { result.has(source) }
   }
 
-  claim every line in result {
-    any source in comparison.sources {
-      source.hazard == hazard and line == source_line(kitchen, source)
+  // No recipe looks free of a hazard that it holds.
+  claim every helping in comparison.helpings {
+    every recipe: Text {
+      if holders.holds(kitchen, helping, [hazard], recipe) {
+        any source in result { source.route.has(recipe) }
+      }
     }
+  }
+
+  // Each route that's added is on the plate too.
+  claim every source in result {
+    source.hazard == hazard
+      and (comparison.sources.has(source)
+        or any helping in comparison.helpings { hazards.is_in(kitchen, helping, source) })
   }
 
   shortest = comparison.sources.filter(source => source.hazard == hazard)
   detours = holders.detours(kitchen, comparison.helpings, [hazard], shortest)
-  sources = shortest + detours.map(detour => detour.source)
+  shortest + detours.map(detour => detour.source)
+}
+
+fn source_lines(kitchen: Kitchen, sources: [Source]) -> List<Text> {
+  claim every source in sources { result.has(source_line(kitchen, source)) }
+  claim every line in result {
+    any source in sources { line == source_line(kitchen, source) }
+  }
+
   Set.of(sources.map(source => source_line(kitchen, source))).into_list()
 }
 
@@ -261,20 +299,37 @@ fn source_line(kitchen: Kitchen, source: Source) -> Text {
   "    {lead} {source_text(kitchen, source)}"
 }
 
-fn loss_lines(kitchen: Kitchen, order: Order, losses: [Loss], gone: [Hazard]) -> List<Text> {
+fn shown_losses(kitchen: Kitchen, order: Order, losses: [Loss], gone: [Hazard]) -> List<Loss> {
   claim every loss in losses {
-    if gone.has(loss.source.hazard) { result.has(loss_line(kitchen, loss)) }
+    if gone.has(loss.source.hazard) { result.has(loss) }
   }
 
-  claim every line in result {
-    any loss in losses {
-      gone.has(loss.source.hazard) and line == loss_line(kitchen, loss)
+  // The cook is told of every recipe that something has to be left out of.
+  claim every recipe: Text {
+    if removals.has_lost_all(kitchen, order.helpings(kitchen), gone, recipe) {
+      any loss in result { loss.source.route.has(recipe) }
     }
   }
 
+  // Each route that's added was taken away too.
+  claim every loss in result {
+    gone.has(loss.source.hazard)
+      and (losses.has(loss) or any helping in order.helpings(kitchen) {
+        removals.is_lost(kitchen, order, helping, loss)
+      })
+  }
+
   shortest = gone.flat_map(hazard => losses.filter(loss => loss.source.hazard == hazard))
-  lost = shortest + removals.lost_detours(kitchen, order, gone, shortest)
-  Set.of(lost.map(loss => loss_line(kitchen, loss))).into_list()
+  shortest + removals.lost_detours(kitchen, order, gone, shortest)
+}
+
+fn loss_lines(kitchen: Kitchen, losses: [Loss]) -> List<Text> {
+  claim every loss in losses { result.has(loss_line(kitchen, loss)) }
+  claim every line in result {
+    any loss in losses { line == loss_line(kitchen, loss) }
+  }
+
+  Set.of(losses.map(loss => loss_line(kitchen, loss))).into_list()
 }
 
 fn loss_line(kitchen: Kitchen, loss: Loss) -> Text {

@@ -14,7 +14,18 @@ spec fn has_parts(
   }
 }
 
-spec fn portion_at(kitchen: Kitchen, top: Text, route: [Text]) -> Portion {
+// Whether the top has been found, and so have the parts of all that's been found.
+pub spec fn is_closed(
+  kitchen: Kitchen,
+  top: Text,
+  removed: [Text],
+  found: Map<Portion, Route>,
+) -> Bool {
+  found.has(Portion { food: top, sealed_in: none })
+    and every portion, _ in found { has_parts(kitchen, removed, found, portion) }
+}
+
+pub spec fn portion_at(kitchen: Kitchen, top: Text, route: [Text]) -> Portion {
   if route.size <= 1 { return Portion { food: top, sealed_in: none } }
   holder = portion_at(kitchen, top, route[..route.size - 1])
   Portion { food: route[route.size - 1], sealed_in: holder.seal(kitchen) }
@@ -36,15 +47,14 @@ proof fn one_level_down(
   })
 }
 
-proof fn every_route_is_found(
+pub proof fn every_route_is_found(
   kitchen: Kitchen,
   top: Text,
   removed: [Text],
   found: Map<Portion, Route>,
   route: [Text],
 ) {
-  require found.has(Portion { food: top, sealed_in: none })
-  require every portion, _ in found { has_parts(kitchen, removed, found, portion) }
+  require is_closed(kitchen, top, removed, found)
   require remains(kitchen, top, removed, route)
   claim found.has(portion_at(kitchen, top, route))
   claim leads_to(kitchen, top, removed, route, portion_at(kitchen, top, route))
