@@ -275,6 +275,25 @@ test "the toast and the mash are both named for their butter" with scenarios {
   })
 }
 
+test "a modifier that names no food makes the result incomplete" with scenarios {
+  stdout = """
+    steak plate + add shrimp
+      old: gluten, milk
+      new: gluten, milk (INCOMPLETE)
+      INCOMPLETE, so there may be other allergens
+        information is missing for modifier "add shrimp"
+      gluten: kept
+        from steak plate > toast > bread
+      milk: kept
+        from steak plate > toast > butter
+        from steak plate > mash > butter
+
+    """
+  with_steakhouse(() => {
+    expect allergens("order 'steak plate' 'add shrimp'") == CommandResult { exit_code: 1, stdout }
+  })
+}
+
 fn with_cafe(generated: Cafe, scene: fn()) {
   menu = generated.menu_file()
   kitchen = generated.kitchen_file()
