@@ -75,6 +75,13 @@ fn carries(sources: [Source], hazard: Hazard) -> Bool {
 pub fn Comparison.is_complete(self) -> Bool {
   claim result == not has_hazard(@sources, :missing_information)
 
+  // An order is only called complete if the menu says what each of its modifiers does.
+  claim every modifier in @order.modifiers {
+    if result {
+      modifier.removes is not none or modifier.adds is not none or modifier.changes_no_food
+    }
+  }
+
   not carries(@sources, :missing_information)
 }
 

@@ -1,7 +1,12 @@
 // The old order terminal. terminal.py answers the port by calling legacy/order_terminal.py.
 
 // What a modifier does to the food. A substitution has both `removes` and `adds`.
-pub data Modifier { label: Text, removes: Text? = none, adds: Text? = none }
+pub data Modifier {
+  label: Text,
+  removes: Text? = none,
+  adds: Text? = none,
+  changes_no_food: Bool = false,  // It's meant to have neither, as "well done" is.
+}
 
 // A dish, by its name on the menu, with the modifiers that it offers.
 pub data Dish { name: Text, modifiers: List<Modifier> }
