@@ -4,7 +4,6 @@
 - **What does shared equipment carry?** Only what the kitchen file declares for it. Nothing is inferred from the other dishes that use it.
 - **Is an order refused if it asks to remove something from a premade sauce?** It's still answered. The ingredient stays, with its warnings, and the answer says that it can't be removed.
 - **May an incomplete result lose a warning?** No. If the plain dish had a warning, or the old routine raised it at any point in the order, it stays as "unconfirmed", since the missing information might be its source.
-- **Is a modifier that names no food missing information?** No. It's taken to change nothing, as "well done" doesn't. So an "add shrimp" that has neither `add` nor `plus` gives a complete result with no shellfish. The safer choice is to call that incomplete, but then the menu has to mark the harmless ones.
 - **Does a removal apply everywhere that it could?** It applies to every made-to-order recipe in the dish, or if the dish lacks the food, to every added one. So "no butter" on toast and mash lifts the milk warning, which is wrong if the cook only leaves it off the toast. A modifier could instead name the recipe that it's about.
 - **Should a substitute that contains the food it replaces be pointed out?** It isn't. Garlic sauce in place of butter keeps its milk warning, but gets no CAN'T REMOVE line, and `order` exits with 0.
 
@@ -16,6 +15,7 @@
 5. My warnings don't depend on the order in which the modifiers were keyed in.
 6. Every warning that the old routine wrongly removed is pointed out, with its source.
 7. When I'm shown where an allergen comes from, every recipe in my order that holds it is named, and every route that I'm shown is real.
+8. An order is never called complete if one of its modifiers names no food and isn't marked as changing none.
 
 ## Other rules
 - A removal takes the food out of every made-to-order recipe in the dish, at any depth. Whatever is inside a premade recipe stays, even if a loose portion of the same food comes off.
@@ -25,7 +25,8 @@
 - A source is shown by its shortest route: once if it's loose, and once for each outermost premade recipe that holds it.
 - After those lines, each recipe that holds a source at any depth gets a shortest route through it, unless an earlier line names it. That goes for an allergen's "from" lines, for its "took away" lines (all together, even if some are about missing information) and for the "information is missing for" lines.
 - Those added lines come shortest first. Of two routes with as many foods, one that ends in equipment is the longer.
-- A warning that's unconfirmed on the plain dish is lifted once all that lacks information is off. The answer names those things, and the modifiers that took them away.
+- A modifier that information is missing for gets one line, after those for foods and equipment, in the sequence keyed in.
+ on the plain dish is lifted once all that lacks information is off. The answer names those things, and the modifiers that took them away.
 - `compare` lists a pair in its second sequence too only if the old routine's flags differ between the two.
 - A dish that's named twice to `compare` is listed and counted twice.
 - Dishes and modifiers are keyed in without regard to case or extra spaces. Names of foods, equipment and allergens have to match exactly, within and between the files.

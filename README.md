@@ -44,8 +44,13 @@ though the fields of a modifier that no dish offers aren't looked at.
 
 | Entry in | Fields |
 |-|-|
-| `modifiers` | `label` and `aliases`; the food to `remove`, to `add`, or both; and the old flags to clear (`minus`) and to set (`plus`) |
+| `modifiers` | `label` and `aliases`; the food to `remove`, to `add`, or both, or else `changes_no_food`; and the old flags to clear (`minus`) and to set (`plus`) |
 | `dishes` | its old `flags`, the codes of its `modifiers`, and `overrides` of their fields for this dish |
+
+A modifier that has neither `remove` nor `add`, after the dish's overrides, is missing information,
+and makes any order that has it incomplete. Mark a harmless one, such as "well done", with
+`"changes_no_food": true`. The menu is refused if that's true along with `remove` or `add`, or if
+it's anything but true or false.
 
 **The kitchen** declares its `allergens`. A dish's recipe is the food that has its name.
 
@@ -72,9 +77,10 @@ any kitchen and any number of modifiers, in every run that finishes.
 **The warnings**
 - An allergen is on the "new:" line as long as a remaining food at any depth carries it, or
   equipment that one is cooked on does. The old flags can't take it away.
-- A result is incomplete exactly when information is missing for such a food or equipment. Then
-  that line ends with (INCOMPLETE), and no warning is called removed or dropped. Every other warning
-  that the plain dish had or the old routine ever raised stays on it, with a question mark.
+- A result is incomplete exactly when information is missing for such a food or equipment, or a
+  modifier names no food and isn't marked as changing none. Then that line ends with (INCOMPLETE),
+  and no warning is called removed or dropped. Every other warning that the plain dish had or the
+  old routine ever raised stays on it, with a question mark.
 - The line names no other allergen.
 - A warning is called wrongly removed exactly when it's carried, and the old routine had it for the
   plain dish or after an earlier modifier, but not at the end. Both commands' reports have a line
@@ -83,9 +89,10 @@ any kitchen and any number of modifiers, in every run that finishes.
   the same flags at some point in either sequence. That it does is only tested.
 
 **The reasons**
-- Each food or piece of equipment that carries a warning has a "from" line, and each that lacks
-  information has a line too. `compare` leaves out only the warnings that are kept unchanged. Every
-  "from" line under an allergen names a source that's on the plate, and carries it.
+- Each food or piece of equipment that carries a warning has a "from" line. Each that lacks
+  information has a line too, as has each such modifier. `compare` leaves out only the warnings that
+  are kept unchanged. Every "from" line under an allergen names a source that's on the plate, and
+  carries it.
 - Every recipe that's left and holds a source, at any depth, is on one of that allergen's "from"
   lines. The same goes for the "information is missing for" lines, and the "took away" lines name
   every recipe that held what's gone. Each food on a route that's shown is a part of the one before.

@@ -11,12 +11,13 @@ import json
 from collections import namedtuple
 
 # `remove` and `add` name a food, or are None. `minus` and `plus` are allergen bits.
-Modifier = namedtuple("Modifier", "label remove add minus plus")
+# `changes_no_food` says that it's meant to name no food, as "well done" is.
+Modifier = namedtuple("Modifier", "label remove add changes_no_food minus plus")
 
 # `keys` maps each code, label and alias to one of `modifiers`.
 Dish = namedtuple("Dish", "name flags modifiers keys")
 
-MODIFIER_FIELDS = ("label", "aliases", "remove", "add", "minus", "plus")
+MODIFIER_FIELDS = ("label", "aliases", "remove", "add", "changes_no_food", "minus", "plus")
 
 
 class MenuError(Exception):
@@ -88,11 +89,17 @@ class Menu:
             None if fields.get(field) is None else _name(fields[field], f"{where}: {field}")
             for field in ("remove", "add")
         )
+        changes_no_food = fields.get("changes_no_food", False)
+        if not isinstance(changes_no_food, bool):
+            raise MenuError(f"{where}: changes_no_food has to be true or false")
+        if changes_no_food and (remove or add):
+            raise MenuError(f"{where} has changes_no_food, but removes or adds a food")
         minus = self._read_flags(fields.get("minus", []), f"{where}: minus")
         plus = self._read_flags(fields.get("plus", []), f"{where}: plus")
         if plus and add is None:
             raise MenuError(f"{where} sets a flag, but doesn't say what it adds")
-        return Modifier(_name(fields.get("label"), f"{where}: label"), remove, add, minus, plus)
+        label = _name(fields.get("label"), f"{where}: label")
+        return Modifier(label, remove, add, changes_no_food, minus, plus)
 
     def _read_flags(self, value, where):
         flags = 0

@@ -26,7 +26,7 @@ pub table Equipment | allergens: List<Allergen> | is_known: Bool {
 // A food only has parts that come after it in `Food`, so that no recipe contains itself.
 pub data Entry { label: Label, is_premade: Bool, has_part: [Bool; 6], cooked_on: [Equipment?; 2] }
 
-pub data Change { removes: Food?, adds: Food?, minus: [Bool; 4], plus: Allergen? }
+pub data Change { removes: Food?, adds: Food?, minus: [Bool; 4], plus: Allergen?, lacks_mark: Bool }
 
 pub data Cafe { entries: [Entry; 6], flags: [Bool; 4], changes: [Change; 4] }
 
@@ -54,6 +54,9 @@ pub fn Cafe.change(self, code: Code) -> Change { @changes[Int(code)] }
 pub fn Change.sets(self) -> Allergen? {
   if @adds is none { none } else { @plus }
 }
+
+// It also refuses one that names a food and is marked as changing none.
+pub fn Change.is_marked(self) -> Bool { @removes is none and @adds is none and not @lacks_mark }
 
 fn names(allergens: [Allergen]) -> List<Text> { allergens.map(allergen => "{allergen.name}") }
 fn flag_names(flags: [Bool]) -> List<Text> { names(Allergen.all.filter(flag => flags[Int(flag)])) }
@@ -100,7 +103,15 @@ pub fn Cafe.kitchen_file(self) -> Text {
   json.encode(kitchen)
 }
 
-data ModifierJson { label: Text, remove: Text?, add: Text?, minus: List<Text>, plus: List<Text> }
+data ModifierJson {
+  label: Text,
+  remove: Text?,
+  add: Text?,
+  changes_no_food: Bool,
+  minus: List<Text>,
+  plus: List<Text>,
+}
+
 data DishJson { flags: List<Text>, modifiers: List<Text> }
 data MenuJson { flags: List<Text>, modifiers: Map<Text, ModifierJson>, dishes: Map<Text, DishJson> }
 
@@ -117,6 +128,7 @@ pub fn Cafe.menu_file(self) -> Text {
       label: "change {code.name}",
       remove: change.removes.map(food => "{food.name}"),
       add: change.adds.map(food => "{food.name}"),
+      changes_no_food: change.is_marked(),
       minus: flag_names(change.minus),
       plus: names(Allergen.all.filter(flag => change.sets() == flag)),
     }

@@ -72,8 +72,14 @@ fn carries(sources: [Source], hazard: Hazard) -> Bool {
   sources.any(source => source.hazard == hazard)
 }
 
+pub spec fn Comparison.lacks_information(self) -> Bool {
+  has_hazard(@sources, :missing_information) or any modifier in @order.modifiers {
+    modifier.removes is none and modifier.adds is none and not modifier.changes_no_food
+  }
+}
+
 pub fn Comparison.is_complete(self) -> Bool {
-  claim result == not has_hazard(@sources, :missing_information)
+  claim result == not @lacks_information()
 
   // An order is only called complete if the menu says what each of its modifiers does.
   claim every modifier in @order.modifiers {
@@ -83,6 +89,7 @@ pub fn Comparison.is_complete(self) -> Bool {
   }
 
   not carries(@sources, :missing_information)
+    and @order.modifiers.all(modifier => modifier.is_described())
 }
 
 pub fn Comparison.old_flags(self) -> [Text] { @history[@history.size - 1] }
@@ -108,14 +115,13 @@ pub fn Comparison.verdict(self, allergen: Text) -> Verdict {
 
   // With full information, nothing else is. Without it, no warning is lifted.
   claim result.is_warning
-    == (is_carried
-      or (has_hazard(@sources, :missing_information) and (was_flagged or is_in_plain_dish)))
+    == (is_carried or (@lacks_information() and (was_flagged or is_in_plain_dish)))
 
   // A warning is put in doubt only if it has no known source.
   claim (result is :unconfirmed) == (result.is_warning and not is_carried)
 
   // A warning is only said to be gone if nothing carries it and no information is missing.
-  spec is_gone = not is_carried and not has_hazard(@sources, :missing_information)
+  spec is_gone = not is_carried and not @lacks_information()
   claim (result is :dropped) == (is_gone and is_flagged)
   spec was_in_doubt = has_hazard(@plain_sources, :missing_information) and @history[0].has(allergen)
   claim (result is :removed) == (is_gone and not is_flagged and (is_in_plain_dish or was_in_doubt))

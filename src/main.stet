@@ -6,7 +6,6 @@ import cli
 import io
 import system
 import ./comparison { Comparison }
-import ./hazards { has_hazard }
 import ./kitchen { Kitchen }
 import ./removals
 import ./report
@@ -50,7 +49,7 @@ fn open_restaurant(options: Options) -> Restaurant {
 
 // Whether information is missing, or the order still has a food that was to be removed.
 spec fn needs_attention(kitchen: Kitchen, found: Comparison) -> Bool {
-  has_hazard(found.sources, :missing_information) or any modifier in found.order.modifiers {
+  found.lacks_information() or any modifier in found.order.modifiers {
     removals.is_stuck(kitchen, found.order.helpings(kitchen), modifier)
   }
 }

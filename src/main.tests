@@ -256,6 +256,12 @@ fn with_steakhouse(scene: fn()) {
   scenarios.run(main, autostart: false, files: files, scene)
 }
 
+fn edit_file(path: Str, before: Str, after: Str) {
+  text = scenarios.read_file(path) else panic("no such file")
+  expect text.count(before) == 1
+  scenarios.write_file(path, text.replace(before, after))
+}
+
 test "the toast and the mash are both named for their butter" with scenarios {
   stdout = """
     steak plate + no butter
@@ -291,6 +297,104 @@ test "a modifier that names no food makes the result incomplete" with scenarios 
     """
   with_steakhouse(() => {
     expect allergens("order 'steak plate' 'add shrimp'") == CommandResult { exit_code: 1, stdout }
+  })
+}
+
+fn mark_well_done() {
+  edit_file("menu", `"well done"`, `"well done", "changes_no_food": true`)
+}
+
+fn override_well_done(fields: Str) {
+  edit_file("menu", `"WDONE"]`, `"WDONE"], "overrides": {"WDONE": ` + fields + "}")
+}
+
+test "compare finds just the orders with that modifier incomplete" with scenarios {
+  stdout = """
+    steak plate + add shrimp
+      old: gluten, milk
+      new: gluten, milk (INCOMPLETE)
+      INCOMPLETE, so there may be other allergens
+        information is missing for modifier "add shrimp"
+
+    steak plate + no butter + add shrimp
+      old: gluten
+      new: gluten, milk? (INCOMPLETE)
+      INCOMPLETE, so there may be other allergens
+        information is missing for modifier "add shrimp"
+      milk: unconfirmed, as the missing information may hide a source
+        "no butter" took away steak plate > toast > butter
+        "no butter" took away steak plate > mash > butter
+        the old flag was cleared by "no butter"
+
+    steak plate + add shrimp + well done
+      old: gluten, milk
+      new: gluten, milk (INCOMPLETE)
+      INCOMPLETE, so there may be other allergens
+        information is missing for modifier "add shrimp"
+
+    7 orders compared
+      0 where the old routine wrongly removed a warning
+      0 where it missed one
+      0 where it gave one that nothing carries
+      3 incomplete
+
+    """
+  with_steakhouse(() => {
+    mark_well_done()
+    expect allergens("compare --differences") == CommandResult { exit_code: 1, stdout }
+  })
+}
+
+test "a dish can mark a modifier as changing no food" with scenarios {
+  stdout = """
+    steak plate + well done
+      old: gluten, milk
+      new: gluten, milk
+      gluten: kept
+        from steak plate > toast > bread
+      milk: kept
+        from steak plate > toast > butter
+        from steak plate > mash > butter
+
+    """
+  with_steakhouse(() => {
+    override_well_done(`{"changes_no_food": true}`)
+    expect allergens("order 'steak plate' 'well done'") == CommandResult { stdout }
+  })
+}
+
+test "an undescribed modifier is listed once, after the foods that lack information"
+    with scenarios {
+  stdout = """
+    steak plate + add shrimp + add shrimp
+      old: gluten, milk
+      new: gluten, milk (INCOMPLETE)
+      INCOMPLETE, so there may be other allergens
+        information is missing for steak plate > toast > herb butter (premade) > seasoning
+        information is missing for steak plate > mash > herb butter (premade) > seasoning
+        information is missing for modifier "add shrimp"
+      gluten: kept
+        from steak plate > toast > bread
+      milk: kept
+        from steak plate > toast > herb butter (premade) > butter
+        from steak plate > mash > herb butter (premade) > butter
+
+    """
+  with_steakhouse(() => {
+    herb_butter = `"herb butter": {"premade": true, "parts": ["butter", "seasoning"]}`
+    edit_file("kitchen", `"bread", "butter"`, `"bread", "herb butter"`)
+    edit_file("kitchen", `"potato", "butter"]}`, `"potato", "herb butter"]}, ` + herb_butter)
+    expect allergens("order 'steak plate' 'add shrimp' SHRMP")
+      == CommandResult { exit_code: 1, stdout }
+  })
+}
+
+test "a modifier can't both add a food and change none" with scenarios {
+  with_steakhouse(() => {
+    mark_well_done()
+    override_well_done(`{"add": "butter"}`)
+    expect allergens("order 'steak plate'")
+      == refused("menu: steak plate: WDONE has changes_no_food, but removes or adds a food")
   })
 }
 
@@ -381,7 +485,7 @@ test "every recipe that holds a source is named, by a real route" (generated: Ca
     for count in 0..=codes.size {
       ticket = Ticket { cafe: generated, dish: :burger, codes: codes[..count] }
       report = allergens("order burger {ticket.codes.map(code => code.name).join(" ")}").stdout
-      gaps = report.lines().map(line => "{line}")
+      gaps = report.lines().filter(line => not line.contains("modifier")).map(line => "{line}")
       expect_every_holder(gaps, "is missing for ", ticket.every_place(none, is_whole: false))
 
       for allergen in cafe.Allergen.all {

@@ -151,7 +151,17 @@ pub fn Ticket.every_place(self, allergen: Allergen?, is_whole: Bool) -> List<Tex
     .flat_map(route => places(@cafe, route, allergen))
 }
 
-fn Ticket.is_incomplete(self) -> Bool { not @places(none).is_empty() }
+// All that information is missing for.
+fn Ticket.gaps(self) -> List<Text> {
+  undescribed = @codes.filter(code => {
+    change = @cafe.change(code)
+    change.removes is none and change.adds is none and not change.is_marked()
+  })
+
+  @places(none) + once_each(undescribed.map(code => "modifier {quoted(code)}"))
+}
+
+fn Ticket.is_incomplete(self) -> Bool { not @gaps().is_empty() }
 
 fn quoted(code: Code) -> Text { "\"change {code.name}\"" }
 
@@ -292,7 +302,7 @@ fn Ticket.report(self, shows_kept: Bool) -> Text {
 
   for line in @removal_lines() { text.add("  {line}\n") }
   if @is_incomplete() { text.add("  INCOMPLETE, so there may be other allergens\n") }
-  for place in @places(none) { text.add("    information is missing for {place}\n") }
+  for gap in @gaps() { text.add("    information is missing for {gap}\n") }
 
   for allergen in Allergen.all {
     paragraph = @paragraph(allergen) else continue

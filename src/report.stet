@@ -6,6 +6,7 @@ import ./holders
 import ./kitchen { Kitchen }
 import ./order { Order }
 import ./removals { Loss, Snag }
+import ./terminal { Modifier }
 
 part proofs/report
 
@@ -58,6 +59,12 @@ fn report_lines(kitchen: Kitchen, comparison: Comparison, detail: Detail) -> Lis
     }
   }
 
+  claim every modifier in comparison.order.modifiers {
+    if not modifier.is_described() {
+      result.has(incomplete_line) and result.has(undescribed_line(modifier))
+    }
+  }
+
   // The report ends with the allergens' lines, each one's together and with its heading first, so
   // no source is read as another allergen's.
   spec lost = removals.losses(kitchen, comparison.order)
@@ -76,6 +83,8 @@ fn report_lines(kitchen: Kitchen, comparison: Comparison, detail: Detail) -> Lis
   if not comparison.is_complete() {
     lines.push(incomplete_line)
     lines.append(source_lines(kitchen, shown_sources(kitchen, comparison, :missing_information)))
+    undescribed = order.modifiers.filter(modifier => not modifier.is_described())
+    lines.append(Set.of(undescribed.map(undescribed_line)).into_list())
   }
 
   losses = removals.losses(kitchen, order)
@@ -188,7 +197,7 @@ fn warning_names(comparison: Comparison) -> List<Text> {
 
   // While information is missing, so is all that the plain dish or the old routine had, with one.
   claim every allergen: Text {
-    if has_hazard(comparison.sources, :missing_information)
+    if comparison.lacks_information()
         and not has_hazard(comparison.sources, :allergen(allergen))
         and (has_hazard(comparison.plain_sources, :allergen(allergen))
           or comparison.was_flagged(allergen)) {
@@ -214,7 +223,7 @@ fn warning_names(comparison: Comparison) -> List<Text> {
 
 fn new_warnings(comparison: Comparison) -> Text {
   spec warned = warning_names(comparison)
-  spec is_incomplete = has_hazard(comparison.sources, :missing_information)
+  spec is_incomplete = comparison.lacks_information()
 
   // "None" is only for a complete result, and an incomplete one always says that it is.
   claim result == match (warned.size > 0, is_incomplete) {
@@ -248,6 +257,10 @@ fn snag_line(snag: Snag) -> Text {
     :is_the_dish => "{cannot}, which is the dish itself"
     :not_in_order => "  \"{snag.label}\" finds no {snag.food} to remove"
   }
+}
+
+fn undescribed_line(modifier: Modifier) -> Text {
+  "    information is missing for modifier \"{modifier.label}\""
 }
 
 fn old_flag_text(comparison: Comparison, allergen: Text) -> Text? {

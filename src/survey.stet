@@ -62,11 +62,8 @@ fn has_verdict(comparison: Comparison, verdict: Verdict) -> Bool {
 
 // Whether the old routine could make someone ill: it lacks a warning, or it may.
 pub spec fn is_dangerous(comparison: Comparison) -> Bool {
-  any source in comparison.sources {
-    match source.hazard {
-      :allergen(allergen) => not comparison.old_flags().has(allergen)
-      :missing_information => true
-    }
+  comparison.lacks_information() or any source in comparison.sources {
+    source.hazard is :allergen(allergen) and not comparison.old_flags().has(allergen)
   }
 }
 

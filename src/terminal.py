@@ -16,7 +16,12 @@ def menu_errors():
 
 
 def to_modifier(modifier: order_terminal.Modifier) -> Modifier:
-    return Modifier(label=modifier.label, removes=modifier.remove, adds=modifier.add)
+    return Modifier(
+        label=modifier.label,
+        removes=modifier.remove,
+        adds=modifier.add,
+        changes_no_food=modifier.changes_no_food,
+    )
 
 
 def to_dish(dish: order_terminal.Dish) -> Dish:

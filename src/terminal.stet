@@ -8,6 +8,11 @@ pub data Modifier {
   changes_no_food: Bool = false,  // It's meant to have neither, as "well done" is.
 }
 
+// Whether the menu says what it does to the food. If not, it might add anything.
+pub fn Modifier.is_described(self) -> Bool {
+  @removes is not none or @adds is not none or @changes_no_food
+}
+
 // A dish, by its name on the menu, with the modifiers that it offers.
 pub data Dish { name: Text, modifiers: List<Modifier> }
 

@@ -37,6 +37,12 @@ class LookUp(unittest.TestCase):
         self.assertEqual(MENU.look_up(SANDWICH, "dry").remove, "garlic sauce")
         self.assertEqual(MENU.look_up(MENU.dish("Fish and Chips"), "dry").remove, "tartar sauce")
 
+    def test_a_dish_can_take_back_changes_no_food(self):
+        marked = {"label": "b", "changes_no_food": True}
+        menu = Menu(menu_with(marked, overrides={"B": {"changes_no_food": False, "add": "jam"}}))
+        modifier = menu.look_up(menu.dish("toast"), "B")
+        self.assertEqual((modifier.add, modifier.changes_no_food), ("jam", False))
+
     def test_another_dishs_modifier_is_refused(self):
         with self.assertRaisesRegex(MenuError, 'chicken sandwich has no modifier "mild"'):
             MENU.look_up(SANDWICH, "mild")
@@ -68,6 +74,10 @@ class BadMenus(unittest.TestCase):
             (menu_with({}), "label has to be a name"),
             (menu_with({"label": "b", "ad": "jam"}), 'B can\'t have "ad"'),
             (menu_with({"label": "b", "plus": ["milk"]}), "doesn't say what it adds"),
+            (menu_with({"label": "b", "changes_no_food": 1}), "B: changes_no_food has to be true or false"),
+            (menu_with({"label": "b", "changes_no_food": None}), "B: changes_no_food has to be true or false"),
+            (menu_with({"label": "b", "changes_no_food": "true"}), "B: changes_no_food has to be true or false"),
+            (menu_with({"label": "b", "changes_no_food": True, "remove": "jam"}), "B has changes_no_food, but"),
             (menu_with({"label": "b", "minus": ["mlik"]}), "isn't one of the menu's flags"),
             (menu_with({"label": "Plain"}), "stands for two modifiers"),
             (menu_with({"label": "b"}, modifiers=["C"]), "isn't one of the menu's modifiers"),
