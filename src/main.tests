@@ -398,6 +398,21 @@ test "a modifier can't both add a food and change none" with scenarios {
   })
 }
 
+test "a kitchen can't declare an allergen called None, or a blank one" with scenarios {
+  (name, command) = each(("None", "order 'steak plate'"), (" ", "compare"))
+  with_steakhouse(() => {
+    edit_file("kitchen", `"shellfish"`, "\"shellfish\", \"{name}\"")
+    edit_file(
+      "kitchen",
+      `"steak": {"allergens": [`,
+      `"steak": {"allergens": [` + each("\"{name}\"", ""),
+    )
+    advice = `Write "allergens": [] to say that there are none`
+    expect allergens(command)
+      == refused("kitchen: an allergen can't be called \"{name}\". {advice}")
+  })
+}
+
 fn with_cafe(generated: Cafe, scene: fn()) {
   menu = generated.menu_file()
   kitchen = generated.kitchen_file()
