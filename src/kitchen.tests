@@ -30,6 +30,36 @@ test "a misspelled allergen or field is refused" {
   expect refusal(`"a": {"allergens": [], "equipmnet": ["fryer"]}`).contains("equipmnet")
 }
 
+table Gap    | text: Str {
+  space      | " "
+  tab        | "\t"
+  line_break | "\r\n"
+  no_break   | "\u{a0}"
+  wide       | "\u{3000}"
+  zero_width | "\u{200b}"
+}
+
+test "an allergen is refused just if its name reads as there being none" (
+  before: List<Gap>,
+  after: List<Gap>,
+  is_capital: [Bool; 4],
+) {
+  for word in ["", "none", "milk", "non", "no ne", "nonedible", "ionone", "none none"] {
+    var name = before.map(gap => gap.text).join("")
+    for at, letter in word.bytes {
+      name.push_char(Char(if is_capital[at % 4] { letter.upper_ascii() } else { letter }))
+    }
+
+    name.add(after.map(gap => gap.text).join(""))
+    source = json.encode(Kitchen { allergens: ["egg", name, "soy"], foods: Map() })
+    if word is "" | "none" {
+      expect Kitchen.parse(source) fails KitchenError { .. }
+    } else {
+      expect Kitchen.parse(source).allergens[1] == name
+    }
+  }
+}
+
 test "a second entry can't replace a food's first" {
   expect refusal(`"a": {"allergens": ["milk"]}, "a": {"allergens": []}`) != "accepted"
 }
