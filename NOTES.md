@@ -30,6 +30,7 @@
 - `compare` lists a pair in its second sequence too only if the old routine's flags differ between the two.
 - A dish that's named twice to `compare` is listed and counted twice.
 - Dishes and modifiers are keyed in without regard to case or extra spaces. Names of foods, equipment and allergens have to match exactly, within and between the files.
+- Zero-width spaces count as white space, when an allergen is refused for being blank or "none".
 - A control character in a name is printed as U+FFFD, so that it can't start a line or erase one.
 - A recipe that contains itself is refused, and so is a modifier that sets an old flag without saying what it adds.
 - A dish's modifiers are checked as the menu is read. A modifier that no dish offers is ignored.

@@ -59,8 +59,10 @@ it's anything but true or false.
 | `foods` | its own `allergens`; its `parts`, with `premade` true or false; the `equipment` that it's cooked on; `incomplete` |
 | `equipment` | the `allergens` that it passes on; `incomplete` |
 
-`"allergens": []` says that there are none. Information is missing if an entry has neither
-`allergens` nor `parts`, if it says `"incomplete": true`, or if a name has no entry.
+`"allergens": []` says that there are none. A kitchen is refused if it declares an allergen that's
+blank or called "none", whatever its capitals and the white space around it. Information is missing
+if an entry has neither `allergens` nor `parts`, if it says `"incomplete": true`, or if a name has
+no entry.
 
 ## What's proved
 The proofs start from the kitchen as it was read, and from whatever the Python answers. They cover
@@ -125,7 +127,8 @@ A plain model in src/model.tests says all that both commands should print, and t
 real main and the real Python have to match it on generated menus and kitchens, of six foods and
 up to eight modifiers in an order. With the example tests, that's the only check of:
 - The Python, including the modifier lookup and the old flags, and reading the command line and the
-  two files. A recipe that contains itself has a generated test of its own.
+  two files. A recipe that contains itself has a generated test of its own, as has an allergen
+  that's blank or called "none".
 - The wording and the sequence of the lines, and that the report has no others.
 - The first two lines, the "old flag" lines, the "finds no" lines, the reason that a CAN'T REMOVE
   line gives, and that every source that was taken away is listed, and not just one.

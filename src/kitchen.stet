@@ -40,10 +40,21 @@ pub fn Kitchen.parse(source: [u8]) -> Kitchen {
     fail KitchenError { message: e.public_message() }
   }
 
+  for allergen in kitchen.allergens { check_allergen_name(allergen) }
   for name, food in kitchen.foods { kitchen.check_allergens(name, food.allergens else []) }
   for name, shared in kitchen.equipment { kitchen.check_allergens(name, shared.allergens else []) }
   kitchen.check_no_cycle()
   kitchen
+}
+
+// On the "new:" line, a blank name or "none" would say that the dish has no allergens.
+fn check_allergen_name(name: Str) {
+  lowered = name.lower_ascii()
+  (before, after) = lowered.cut_text("none")
+  if before.is_blank() and (after else "").is_blank() {
+    advice = `Write "allergens": [] to say that there are none`
+    fail KitchenError { message: "an allergen can't be called \"{name}\". {advice}" }
+  }
 }
 
 pub spec fn Kitchen.declares(self, allergens: [Text]) -> Bool {
