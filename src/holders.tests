@@ -34,6 +34,20 @@ test "a recipe's shortest route may be in an addition" {
     == ["soup > roux > butter"]
 }
 
+test "of two routes with as many foods, the one that ends in equipment is the longer" {
+  kitchen = Kitchen.parse("""
+    \{"allergens": ["egg"], "equipment": \{"toaster": \{"allergens": ["egg"]}}, "foods": \{
+      "burger": \{"premade": false, "parts": ["bun", "yolk", "stuffing"]},
+      "stuffing": \{"premade": false, "parts": ["bun", "yolk"]},
+      "bun": \{"allergens": [], "equipment": ["toaster"]},
+      "yolk": \{"allergens": ["egg"]}
+    }}
+    """)
+  helpings = [Helping { food: "burger", removed: [] }]
+  found = detours(kitchen, helpings, [:allergen("egg")], hazards.sources_in(kitchen, helpings))
+  expect found.map(detour => detour.source.route.join(" > ")) == ["burger > stuffing > yolk"]
+}
+
 test "a recipe that lost its butter is only named where a premade one seals it in" {
   recipes: List<(Text, List<Text>)> = [
     ("pie", ["mash", "roux", "gravy"]),
