@@ -1,12 +1,5 @@
 # Notes
 
-## Open questions
-- **What does shared equipment carry?** Only what the kitchen file declares for it. Nothing is inferred from the other dishes that use it.
-- **Is an order refused if it asks to remove something from a premade sauce?** It's still answered. The ingredient stays, with its warnings, and the answer says that it can't be removed.
-- **May an incomplete result lose a warning?** No. If the plain dish had a warning, or the old routine raised it at any point in the order, it stays as "unconfirmed", since the missing information might be its source.
-- **Does a removal apply everywhere that it could?** It applies to every made-to-order recipe in the dish, or if the dish lacks the food, to every added one. So "no butter" on toast and mash lifts the milk warning, which is wrong if the cook only leaves it off the toast. A modifier could instead name the recipe that it's about.
-- **Should a substitute that contains the food it replaces be pointed out?** It isn't. Garlic sauce in place of butter keeps its milk warning, but gets no CAN'T REMOVE line, and `order` exits with 0.
-
 ## Rules that must always hold
 1. I'm warned of an allergen as long as any ingredient that's left, however deeply nested, or any shared equipment that it's cooked on, carries it.
 2. If information is missing for anything that's left, I'm told that the result is incomplete, and never that a warning is gone.
@@ -20,8 +13,11 @@
 ## Other rules
 - A removal takes the food out of every made-to-order recipe in the dish, at any depth. Whatever is inside a premade recipe stays, even if a loose portion of the same food comes off.
 - A removal reaches into an added recipe only if the dish itself doesn't have that food. So "no croutons" applies to an added salad, but "no cheese" on a cheese sandwich leaves added cheese fries alone.
-- What a modifier adds is always served, even if another modifier removes it, or if the food that it replaces isn't there or can't come off. A substitute keeps its own portion of the food that it replaces, and that isn't reported as a removal that failed.
+- What a modifier adds is always served, even if another modifier removes it, or if the food that it replaces isn't there or can't come off. A substitute keeps its own portion of the food that it replaces, with its warnings, and that gets no CAN'T REMOVE line.
 - Equipment stops counting only when every food that's cooked on it is off. Removing a recipe's parts doesn't remove the recipe.
+- Equipment carries only what the kitchen file declares for it. Nothing is inferred from the other dishes that use it.
+- An order that removes something from a premade sauce is still answered. The ingredient stays, with its warnings, and gets a CAN'T REMOVE line.
+- An incomplete result lifts no warning. If the plain dish had one, or the old routine raised it at any point in the order, it stays as "unconfirmed".
 - A source is shown by its shortest route: once if it's loose, and once for each outermost premade recipe that holds it.
 - After those lines, each recipe that holds a source at any depth gets a shortest route through it, unless an earlier line names it. That goes for an allergen's "from" lines, for its "took away" lines (all together, even if some are about missing information) and for the "information is missing for" lines.
 - Those added lines come shortest first. Of two routes with as many foods, one that ends in equipment is the longer.
@@ -32,5 +28,5 @@
 - Dishes and modifiers are keyed in without regard to case or extra spaces. Names of foods, equipment and allergens have to match exactly, within and between the files.
 - Zero-width spaces count as white space, when an allergen is refused for being blank or "none".
 - A control character in a name is printed as U+FFFD, so that it can't start a line or erase one.
-- A recipe that contains itself is refused, and so is a modifier that sets an old flag without saying what it adds.
+- A recipe that contains itself is refused, and so is a modifier that sets an old flag without saying what it adds, whether or not it has `changes_no_food`.
 - A dish's modifiers are checked as the menu is read. A modifier that no dish offers is ignored.

@@ -36,6 +36,11 @@ tmp/main.foreign, which has to stay beside it.
 - Both exit with 2 for a bad file or command line, a name that isn't on the menu, or output that
   can't be written. But a closed pipe ends `compare` quietly, with 141.
 
+**A removal applies everywhere that it can, and the cook has to follow that.** "No butter" on a plate
+of toast and mash means no butter in either, and the milk warning is lifted on that understanding.
+It reaches every made-to-order recipe in the dish, or if the dish doesn't have that food, every added
+one. It never reaches inside a premade recipe.
+
 ## The two files
 examples/ has one of each. An unknown field, a repeated key or an undeclared allergen is refused,
 though the fields of a modifier that no dish offers aren't looked at.
@@ -139,6 +144,7 @@ up to eight modifiers in an order. With the example tests, that's the only check
 
 Scripts in test/ check size: 46,600 orders take from 10 to 45 seconds, by the machine, and an order
 is no slower if its dish offers 300 modifiers. A recipe 1,000 levels deep takes under a second, but
-time and memory grow with the square of the depth.
+time and memory grow with the square of the depth, and so may the report's size. Each allergen that's
+shown takes one more pass over the recipes.
 
 Nothing can check that the kitchen file is true to the kitchen.
