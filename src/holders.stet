@@ -190,6 +190,7 @@ fn add_holders(edit ways: Map<Portion, Way>, holders: Map<Portion, List<Portion>
 
   var done = 0
   while done < ways.size {
+    // The map is the search's queue too, and the portions before `done` have had their turn.
     invariant 0 <= done <= ways.size and is_extension(old ways, ways, holders)
     invariant every at in 0..done { has_all_holders(ways, holders, ways.key_at(at)) }
 
@@ -198,7 +199,6 @@ fn add_holders(edit ways: Map<Portion, Way>, holders: Map<Portion, List<Portion>
     above = holders.get(part) else []
     for index, holder in above {
       invariant done < ways.size and ways.key_at(done) == part
-      invariant is_extension(old ways, ways, holders)
       invariant every at in 0..done { has_all_holders(ways, holders, ways.key_at(at)) }
       invariant every earlier in above[..index] { ways.has(earlier) }
 

@@ -64,7 +64,6 @@ proof fn every_holder_is_found(kitchen: Kitchen, helping: Helping, trail: Trail,
     every food in route { trail.has_way_from(food) }
   }
 
-  plate.every_route_is_found(kitchen, helping.food, helping.removed, trail.left, route)
   if route.size > 1 {
     every_holder_is_found(kitchen, helping, trail, route[..route.size - 1])
   }

@@ -47,7 +47,7 @@ proof fn one_level_down(
   })
 }
 
-pub proof fn every_route_is_found(
+proof fn every_route_is_found(
   kitchen: Kitchen,
   top: Text,
   removed: [Text],
