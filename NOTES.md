@@ -22,7 +22,7 @@
 - After those lines, each recipe that holds a source at any depth gets a shortest route through it, unless an earlier line names it. That goes for an allergen's "from" lines, for its "took away" lines (all together, even if some are about missing information) and for the "information is missing for" lines.
 - Those added lines come shortest first. Of two routes with as many foods, one that ends in equipment is the longer.
 - A modifier that information is missing for gets one line, after those for foods and equipment, in the sequence keyed in.
- on the plain dish is lifted once all that lacks information is off. The answer names those things, and the modifiers that took them away.
+- A warning that's unconfirmed on the plain dish is lifted once all that lacks information is off. The answer names those things, and the modifiers that took them away.
 - `compare` lists a pair in its second sequence too only if the old routine's flags differ between the two.
 - A dish that's named twice to `compare` is listed and counted twice.
 - Dishes and modifiers are keyed in without regard to case or extra spaces. Names of foods, equipment and allergens have to match exactly, within and between the files.

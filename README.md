@@ -38,8 +38,8 @@ tmp/main.foreign, which has to stay beside it.
 
 **A removal applies everywhere that it can, and the cook has to follow that.** "No butter" on a plate
 of toast and mash means no butter in either, and the milk warning is lifted on that understanding.
-It reaches every made-to-order recipe in the dish, or if the dish doesn't have that food, every added
-one. It never reaches inside a premade recipe.
+It reaches every made-to-order recipe in the dish, or if the dish doesn't have that food, every
+added one. It never reaches inside a premade recipe.
 
 ## The two files
 examples/ has one of each. An unknown field, a repeated key or an undeclared allergen is refused,
@@ -102,7 +102,7 @@ any kitchen and any number of modifiers, in every run that finishes.
   carries it.
 - Every recipe that's left and holds a source, at any depth, is on one of that allergen's "from"
   lines. The same goes for the "information is missing for" lines, and the "took away" lines name
-  every recipe that held what's gone. Each food on a route that's shown is a part of the one before.
+  every recipe that held what's gone. Every route under an allergen is real, step by step.
 - An allergen of the plain dish that nothing carries any more has a "took away" line. Each of those
   names a source that's gone, and a modifier that removes a food on its route.
 - A warning that differs from the plain dish's has a line, even if the plain dish's was unconfirmed.
@@ -144,7 +144,7 @@ up to eight modifiers in an order. With the example tests, that's the only check
 
 Scripts in test/ check size: 46,600 orders take from 10 to 45 seconds, by the machine, and an order
 is no slower if its dish offers 300 modifiers. A recipe 1,000 levels deep takes under a second, but
-time and memory grow with the square of the depth, and so may the report's size. Each allergen that's
-shown takes one more pass over the recipes.
+time and memory grow with the square of the depth, and so may the report's size. Each allergen
+that's shown takes one more pass over the recipes.
 
 Nothing can check that the kitchen file is true to the kitchen.
