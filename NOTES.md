@@ -9,6 +9,8 @@
 6. Every warning that the old routine wrongly removed is pointed out, with its source.
 7. When I'm shown where an allergen comes from, every recipe in my order that holds it is named, and every route that I'm shown is real.
 8. An order is never called complete if one of its modifiers names no food and isn't marked as changing none.
+9. If I key in an order that got a yes, `order` calls it complete, has no CAN'T REMOVE line, and warns of none of my allergens.
+10. If any order within the limit suits me, the dish gets a yes, and no order with fewer modifiers would have suited.
 
 ## Other rules
 - A removal takes the food out of every made-to-order recipe in the dish, at any depth. Whatever is inside a premade recipe stays, even if a loose portion of the same food comes off.
@@ -25,8 +27,13 @@
 - A warning that's unconfirmed on the plain dish is lifted once all that lacks information is off. The answer names those things, and the modifiers that took them away.
 - `compare` lists a pair in its second sequence too only if the old routine's flags differ between the two.
 - A dish that's named twice to `compare` is listed and counted twice.
-- Dishes and modifiers are keyed in without regard to case or extra spaces. Names of foods, equipment and allergens have to match exactly, within and between the files.
+- Dishes, modifiers and a guest's allergens are keyed in without regard to case or extra spaces. Names of foods, equipment and allergens have to match exactly, within and between the files.
 - Zero-width spaces count as white space, when an allergen is refused for being blank or "none".
 - A control character in a name is printed as U+FFFD, so that it can't start a line or erase one.
 - A recipe that contains itself is refused, and so is a modifier that sets an old flag without saying what it adds, whether or not it has `changes_no_food`.
 - A dish's modifiers are checked as the menu is read. A modifier that no dish offers is ignored.
+- `avoid` offers a yes that takes more modifiers over a CAN'T TELL that takes fewer.
+- A CAN'T REMOVE line rules an order out even if its food has none of the guest's allergens. A "finds no" line doesn't, and `avoid` never prints one.
+- A "no" says nothing of missing information, even if the starting order is incomplete.
+- `avoid` names allergens as the kitchen spells them, and in `order`'s sequence, however they were keyed in.
+- The counts on `avoid`'s last line have no commas in them, since commas separate them.
