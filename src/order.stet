@@ -5,6 +5,8 @@ import ./terminal { Modifier }
 
 pub data Order { dish: Text, modifiers: List<Modifier> = [] }
 
+pub fn Order.labels(self) -> List<Text> { @modifiers.map(modifier => modifier.label) }
+
 // The dish, or something that a modifier adds to it, with the foods to take off.
 pub data Helping { food: Text, removed: List<Text> }
 

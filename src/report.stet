@@ -74,22 +74,27 @@ fn report_lines(kitchen: Kitchen, comparison: Comparison, detail: Detail) -> Lis
 
   order = comparison.order
   var lines: List<Text> = [
-    ([order.dish] + order.modifiers.map(modifier => modifier.label)).join(" + "),
+    title(order),
     "  old: {listed(comparison.old_flags().sorted())}",
-    "  new: {new_warnings(comparison)}",
+    new_line(comparison),
   ]
   lines.append(removals.snags(kitchen, order).map(snag_line))
-
-  if not comparison.is_complete() {
-    lines.push(incomplete_line)
-    lines.append(source_lines(kitchen, shown_sources(kitchen, comparison, :missing_information)))
-    undescribed = order.modifiers.filter(modifier => not modifier.is_described())
-    lines.append(Set.of(undescribed.map(undescribed_line)).into_list())
-  }
+  lines.append(incomplete_lines(kitchen, comparison))
 
   losses = removals.losses(kitchen, order)
   lines + shown_allergens(comparison, detail)
     .flat_map(allergen => allergen_lines(kitchen, comparison, losses, allergen))
+}
+
+fn title(order: Order) -> Text { ([order.dish] + order.labels()).join(" + ") }
+fn new_line(comparison: Comparison) -> Text { "  new: {new_warnings(comparison)}" }
+
+fn incomplete_lines(kitchen: Kitchen, comparison: Comparison) -> List<Text> {
+  if comparison.is_complete() { return [] }
+  var lines: List<Text> = [incomplete_line]
+  lines.append(source_lines(kitchen, shown_sources(kitchen, comparison, :missing_information)))
+  undescribed = comparison.order.modifiers.filter(modifier => not modifier.is_described())
+  lines + Set.of(undescribed.map(undescribed_line)).into_list()
 }
 
 fn shown_allergens(comparison: Comparison, detail: Detail) -> List<Text> {

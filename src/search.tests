@@ -3,7 +3,7 @@ import ./samples { diner, extra, instead, no }
 // The labels on the best order for a guest who avoids one allergen.
 fn best(allergen: Str, start: Order, offered: [Modifier], most: Size = 4) -> List<Text>? {
   order = try best_order(diner(), Diet { allergens: [allergen] }, start, offered, most)
-  order.modifiers.map(modifier => modifier.label)
+  order.labels()
 }
 
 const sandwich = Order { dish: "chicken sandwich" }
