@@ -1,10 +1,13 @@
 // allergens order DISH [MODIFIER...] --menu FILE --kitchen FILE
 // allergens compare [DISH...] [--differences] --menu FILE --kitchen FILE
+// allergens avoid ALLERGEN... [--most N] [--dish DISH] [--with MODIFIER]...
+//   --menu FILE --kitchen FILE
 //
 // Exits with 1 if the answer needs someone's attention, and with 2 if there's no answer.
 import cli
 import io
 import system
+import ./advice { Request }
 import ./comparison { Comparison }
 import ./kitchen { Kitchen }
 import ./removals
@@ -23,12 +26,24 @@ data Options {
 type Command =
   | order(dish: Text, modifiers: List<Text>)  // show one order's warnings, with their sources
   | compare(dishes: List<Text>, Compare)  // try single and paired modifiers, on all dishes or these
+  | avoid(allergens: Allergens, Avoid)  // find an order of each dish that's free of these
 
 data Compare {
   differences: Bool,  // list only the orders where the routines differ, or that are incomplete
 }
 
 Compare is cli.Cli
+
+type Allergens = List<Text> where it.size > 0
+type Most = Int where 0 <= it <= 8
+
+data Avoid {
+  most: Most = 4,      // put on at most N further modifiers
+  dish: Text?,         // answer for just this dish
+  wanted: List<Text>,  // a modifier that the guest wants anyway
+} where wanted.is_empty() or dish is not none, "--with needs --dish"
+
+Avoid is cli.Cli { dish as "--dish DISH", wanted as "--with MODIFIER" }
 
 Options is cli.Cli {
   menu as "--menu FILE", kitchen as "--kitchen FILE", command as "COMMAND"
@@ -118,6 +133,22 @@ fn print_comparisons(
   tally
 }
 
+fn advise_guest(restaurant: Restaurant, keyed: [Text], options: Avoid) -> Outcome {
+  allergens = advice.match_allergens(restaurant.kitchen, keyed) catch advice.UnknownAllergen(e) {
+    fail Failure { message: "the kitchen declares no allergen called \"{e.keyed}\"" }
+  }
+
+  dishes: List<Dish> = match options.dish {
+    some(key) => [restaurant.menu.dish(key)]
+    none => restaurant.menu.dishes()
+  }
+
+  request = Request { allergens, wanted: options.wanted, most: options.most }
+  given = dishes.map(dish => advice.advise(restaurant, dish, request))
+  io.write_stdout(report.describe_advice(restaurant.kitchen, allergens, given))
+  if given.any(one => one.answer is :yes) { :all_is_well } else { :needs_attention }
+}
+
 fn run(options: Options) -> Outcome {
   claim if succeeds and options.command is :order(dish, modifiers) {
     last show_order(_, asked, keys) returned outcome
@@ -134,6 +165,7 @@ fn run(options: Options) -> Outcome {
   match options.command {
     :order(dish, modifiers) => show_order(restaurant, dish, modifiers)
     :compare(dishes, compare) => compare_dishes(restaurant, dishes, compare)
+    :avoid(allergens, avoid) => advise_guest(restaurant, allergens, avoid)
   }
 }
 

@@ -531,3 +531,158 @@ test "the new warnings are the same in any sequence" (generated: Cafe, codes: Co
     expect new_lines.all(line => line.starts_with("  new: ") and line == new_lines[0])
   })
 }
+
+test "avoid offers an order of each dish, with as many modifiers as it takes" with scenarios {
+  stdout = """
+    chicken sandwich + no cheese + no sauce + gluten-free bun: yes
+      new: egg
+    fish and chips: yes
+      new: egg, fish, gluten, mustard, shellfish
+    tofu bowl + no chili crisp: yes
+      new: peanut, soy
+    3 yes, 0 can't tell, 0 no
+
+    """
+  with_diner(() => {
+    expect allergens("avoid milk sesame") == CommandResult { stdout }
+  })
+}
+
+test "allergens are keyed in loosely, and a no says where they come from" with scenarios {
+  stdout = """
+    chicken sandwich: no
+      has egg
+        from chicken sandwich > garlic sauce (premade) > mayonnaise (premade) > egg yolk
+      has gluten
+        from chicken sandwich > sesame bun
+    fish and chips + grilled fish + salad for fries + no croutons + no sauce: yes
+      new: fish
+    tofu bowl + no chili crisp: yes
+      new: peanut, soy
+    2 yes, 0 can't tell, 1 no
+
+    """
+  with_diner(() => {
+    expect allergens("avoid ' Gluten' egg EGG") == CommandResult { stdout }
+  })
+}
+
+test "the sauce comes off so that the guest's own removal works" with scenarios {
+  stdout = """
+    chicken sandwich + no butter + no sauce + gluten-free bun: yes
+      new: egg, milk
+    1 yes, 0 can't tell, 0 no
+
+    """
+  with_diner(() => {
+    expect allergens("avoid sesame --dish 'Chicken Sandwich' --with 'no butter'")
+      == CommandResult { stdout }
+  })
+}
+
+test "a dish that needs more than --most gets a no, with its CAN'T REMOVE line" with scenarios {
+  stdout = """
+    chicken sandwich + no butter: no
+      "no butter" CAN'T REMOVE butter from garlic sauce, which is premade
+      has sesame
+        from chicken sandwich > sesame bun
+    0 yes, 0 can't tell, 1 no
+
+    """
+  with_diner(() => {
+    expect allergens("avoid sesame --most 1 --dish 'chicken sandwich' --with NOBTR")
+      == CommandResult { exit_code: 1, stdout }
+  })
+}
+
+const bistro_menu = """
+  \{
+    "flags": ["egg", "gluten", "milk", "peanut"],
+    "modifiers": \{
+      "NOMASH": \{"label": "no mash", "remove": "mash", "minus": ["milk"]},
+      "NOTOAST": \{"label": "no toast", "remove": "toast", "minus": ["gluten"]},
+      "NOBTR": \{"label": "no butter", "remove": "butter", "minus": ["milk"]},
+      "OIL": \{"label": "oil for butter", "remove": "butter", "add": "olive oil"},
+      "HERB": \{"label": "herb butter", "remove": "butter", "add": "herb butter"},
+      "NOCRM": \{"label": "no cream", "remove": "cream", "minus": ["milk"]},
+      "SHRIMP": \{"label": "add shrimp"},
+      "WELL": \{"label": "well done", "changes_no_food": true}
+    },
+    "dishes": \{
+      "steak plate": \{
+        "flags": ["gluten", "milk"],
+        "modifiers": ["NOMASH", "NOTOAST", "HERB", "OIL", "NOBTR", "SHRIMP", "WELL"]
+      },
+      "soup": \{"flags": ["milk"], "modifiers": ["NOCRM"]},
+      "pie": \{"flags": ["gluten", "milk"], "modifiers": ["NOCRM", "NOBTR"]}
+    }
+  }
+  """
+
+const bistro_kitchen = """
+  \{
+    "allergens": ["egg", "gluten", "milk", "peanut"],
+    "foods": \{
+      "steak plate": \{"premade": false, "parts": ["steak", "toast", "mash"]},
+      "toast": \{"premade": false, "parts": ["bread", "butter"]},
+      "mash": \{"premade": false, "parts": ["potato", "butter"]},
+      "herb butter": \{"premade": false, "parts": ["butter", "parsley"]},
+      "soup": \{"premade": false, "parts": ["stock", "cream"]},
+      "pie": \{"premade": false, "parts": ["pastry", "cream"]},
+      "pastry": \{"premade": true, "parts": ["flour", "butter"]},
+      "steak": \{"allergens": []},
+      "potato": \{"allergens": []},
+      "parsley": \{"allergens": []},
+      "olive oil": \{"allergens": []},
+      "bread": \{"allergens": ["gluten"]},
+      "flour": \{"allergens": ["gluten"]},
+      "butter": \{"allergens": ["milk"]},
+      "cream": \{"allergens": ["milk"]}
+    }
+  }
+  """
+
+fn with_bistro(scene: fn()) {
+  files: List<(Str, [u8])> = [("menu", bistro_menu), ("kitchen", bistro_kitchen)]
+  scenarios.run(main, autostart: false, files: files, scene)
+}
+
+test "avoid has three answers, and says when the old terminal will contradict a yes"
+    with scenarios {
+  stdout = """
+    steak plate + oil for butter: yes
+      new: gluten
+      the old terminal will still warn of milk
+    soup + no cream: CAN'T TELL
+      INCOMPLETE, so there may be other allergens
+        information is missing for soup > stock
+    pie: no
+      has milk
+        from pie > cream
+        from pie > pastry (premade) > butter
+    1 yes, 1 can't tell, 1 no
+
+    """
+  with_bistro(() => { expect allergens("avoid milk") == CommandResult { stdout } })
+}
+
+test "a wanted modifier that names no food rules out a yes" with scenarios {
+  stdout = """
+    steak plate + well done + add shrimp + no toast: CAN'T TELL
+      INCOMPLETE, so there may be other allergens
+        information is missing for modifier "add shrimp"
+    0 yes, 1 can't tell, 0 no
+
+    """
+  with_bistro(() => {
+    expect allergens("avoid gluten --dish 'steak plate' --with 'well done' --with 'add shrimp'")
+      == CommandResult { exit_code: 1, stdout }
+  })
+}
+
+test "an allergen that the kitchen doesn't declare gets no answer" with scenarios {
+  with_bistro(() => {
+    expect allergens("avoid milk dairy")
+      == refused(`the kitchen declares no allergen called "dairy"`)
+  })
+}

@@ -1,5 +1,6 @@
-// Puts a comparison into words.
+// Puts a comparison, or the advice for a guest, into words.
 import printf
+import ./advice { Advice, Answer }
 import ./comparison { Comparison, Verdict }
 import ./hazards { Hazard, Source, has_hazard }
 import ./holders
@@ -18,6 +19,53 @@ pub fn describe(kitchen: Kitchen, comparison: Comparison, detail: Detail) -> Tex
   claim has_just_lines(result, report_lines(kitchen, comparison, detail))
 
   join_lines(report_lines(kitchen, comparison, detail))
+}
+
+// `allergens` are the guest's, sorted.
+pub fn describe_advice(kitchen: Kitchen, allergens: [Text], dishes: [Advice]) -> Text {
+  lines = dishes.flat_map(advice => advice_lines(kitchen, allergens, advice))
+  join_lines(lines + [count_line(dishes)])
+}
+
+fn advice_lines(kitchen: Kitchen, allergens: [Text], advice: Advice) -> List<Text> {
+  comparison = advice.comparison
+  var lines: List<Text> = ["{title(comparison.order)}: {answer_text(advice.answer)}"]
+  match advice.answer {
+    :yes => {
+      lines.push(new_line(comparison))
+      flagged = allergens.filter(allergen => comparison.old_flags().has(allergen))
+      if not flagged.is_empty() {
+        lines.push("  the old terminal will still warn of {listed(flagged)}")
+      }
+    }
+    :cannot_tell => lines.append(incomplete_lines(kitchen, comparison))
+    :no => {
+      snags = removals.snags(kitchen, comparison.order)
+      lines.append(snags.filter(snag => snag.leaves_food()).map(snag_line))
+      lines.append(allergens.flat_map(allergen => carried_lines(kitchen, comparison, allergen)))
+    }
+  }
+
+  lines
+}
+
+fn carried_lines(kitchen: Kitchen, comparison: Comparison, allergen: Text) -> List<Text> {
+  sources = shown_sources(kitchen, comparison, :allergen(allergen))
+  if sources.is_empty() { [] } else { ["  has {allergen}"] + source_lines(kitchen, sources) }
+}
+
+table answer_text(answer: Answer) -> Str {
+  :yes         => "yes"
+  :cannot_tell => "CAN'T TELL"
+  :no          => "no"
+}
+
+fn count_line(dishes: [Advice]) -> Text {
+  counts = Answer.all.map(answer => {
+    "{dishes.count(advice => advice.answer == answer)} {answer_text(answer).lower_ascii()}"
+  })
+
+  counts.join(", ")
 }
 
 // A name from a file mustn't be able to start a line of its own, or erase a warning.

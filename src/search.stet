@@ -30,7 +30,7 @@ fn first_order(
   if diet.allows(kitchen, order) { return order }
   if spare == 0 { return none }
   for at, modifier in offered {
-    longer = Order { dish: order.dish, modifiers: order.modifiers + [modifier] }
+    longer = Order { dish: order.dish, modifiers: copy order.modifiers + [modifier] }
     found = first_order(kitchen, diet, longer, offered[at + 1..], spare - 1) else continue
     return found
   }

@@ -28,6 +28,10 @@ def to_dish(dish: order_terminal.Dish) -> Dish:
     return Dish(name=dish.name, modifiers=[to_modifier(modifier) for modifier in dish.modifiers])
 
 
+def normalize(keyed: str) -> str:
+    return order_terminal.normalize(keyed)
+
+
 class Menu:
     def __init__(self, menu: order_terminal.Menu):
         self._menu = menu

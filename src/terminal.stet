@@ -34,4 +34,7 @@ pub port OrderTerminal {
   // The old routine's warnings for the plain dish, and then after each modifier in turn.
   Menu.flag_history(self, dish: Str, keyed: [Text]) readonly -> List<List<Text>> fails MenuError
     guarded claim if succeeds { result.size == keyed.size + 1 }
+
+  // What the terminal compares a name by, which leaves out its case and any extra spaces.
+  normalize(keyed: Str) readonly -> Text
 }
