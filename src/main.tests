@@ -686,3 +686,55 @@ test "an allergen that the kitchen doesn't declare gets no answer" with scenario
       == refused(`the kitchen declares no allergen called "dairy"`)
   })
 }
+
+test "avoid gives no answer to a bad command line" with scenarios {
+  with_bistro(() => {
+    expect allergens("avoid")
+      == refused("too few arguments for ALLERGENS...: expected at least 1 (see --help)")
+    expect allergens("avoid ' '") == refused(`the kitchen declares no allergen called " "`)
+    expect allergens("avoid milk --most 9") == refused("--most must be 0 to 8 (see --help)")
+    expect allergens("avoid milk --most -1") == refused("--most must be 0 to 8 (see --help)")
+    expect allergens("avoid milk --most few") == refused("--most has to be an integer (see --help)")
+    expect allergens("avoid milk --with NOCRM") == refused("--with needs --dish (see --help)")
+    expect allergens("avoid milk --dish tart") == refused(`there's no dish called "tart"`)
+    expect allergens("avoid milk --dish pie --with OIL") == refused(`pie has no modifier "OIL"`)
+  })
+}
+
+test "an allergen stands for each of the kitchen's that it matches" with scenarios {
+  stdout = """
+    pie: no
+      has CRÈME  fraîche
+        from pie > cream
+      has crème fraîche
+        from pie > pastry (premade) > butter
+    0 yes, 0 can't tell, 1 no
+
+    """
+  with_bistro(() => {
+    edit_file("kitchen", `"peanut"`, `"peanut", "crème fraîche", "CRÈME  fraîche"`)
+    edit_file("kitchen", `"cream": {"allergens": [`, `"cream": {"allergens": ["CRÈME  fraîche", `)
+    edit_file("kitchen", `"butter": {"allergens": [`, `"butter": {"allergens": ["crème fraîche", `)
+    expect allergens("avoid 'Crème FRAÎCHE' --dish pie") == CommandResult { exit_code: 1, stdout }
+  })
+}
+
+type FewCodes = List<Code> where it.size <= 3
+
+test "avoid prints just what a plain model does" (
+  generated: Cafe,
+  avoided: [cafe.Allergen; 2],
+  wanted: FewCodes,
+  most: Most,
+) with scenarios {
+  names = avoided.map(allergen => "{allergen.name}")
+  plain = cafe.dishes.map(dish => Ticket { cafe: generated, dish, codes: [] })
+  keyed = wanted.map(code => "--with {code.name}").join(" ")
+  with_cafe(generated, () => {
+    expect allergens("avoid {names.join(" ")}") == model.avoid(plain, names, most: 4)
+    for ticket in plain {
+      expect allergens("avoid {names[0]} --most {most} --dish {ticket.dish.name} {keyed}")
+        == model.avoid([Ticket { ..ticket, codes: wanted }], names[..1], most)
+    }
+  })
+}

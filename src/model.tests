@@ -363,3 +363,66 @@ pub fn survey(cafe: Cafe, dishes: [Food], is_differences_only: Bool) -> CommandR
     """)
   CommandResult { exit_code: if restored + missed + incomplete > 0 { 1 } else { 0 }, stdout }
 }
+
+// Every choice of modifiers: the fewest first, and then by the first place where they differ.
+fn every_choice() -> List<List<Code>> {
+  var choices: List<List<Code>> = [[]]
+  for code in Code.all { choices.append(choices.map(choice => choice + [code])) }
+  choices.sorted_by(choice => (choice.size, choice.map(code => Int(code))))
+}
+
+// The names on an "old:" or a "new:" line, with their question marks.
+fn names_on(line: Str) -> List<Text> {
+  line["  new: ".size..].trim_suffix(" (INCOMPLETE)").split_text(", ").map(name => "{name}")
+}
+
+// The line of a report that starts with `lead`, and those under it.
+fn section(report: Str, lead: Str) -> List<Text> {
+  lines = report.lines().map(line => "{line}")
+  start = lines.find_where(line => line.starts_with(lead)) else return []
+  rest = lines[start + 1..]
+  [lines[start]] + rest[..rest.find_where(line => not line.starts_with("    ")) else rest.size]
+}
+
+// As the ticket words it, this is all read off what `order` prints.
+fn Ticket.advice(self, avoided: [Text], most: Int) -> List<Text> {
+  hopeful = every_choice()
+    .filter(choice => choice.size <= most)
+    .map(choice => Ticket { ..self, codes: @codes + choice }.report(shows_kept: true))
+    .filter(report => not report.contains("CAN'T REMOVE"))
+    .filter(report => not names_on(report.lines()[2]).any(name => avoided.has(name)))
+
+  if hopeful.first_where(report => not report.contains("INCOMPLETE")) is some(report) {
+    printed = report.lines()
+    var lines: List<Text> = ["{printed[0]}: yes", printed[2]]
+    flagged = names_on(printed[1]).filter(name => avoided.has(name))
+    if flagged.size > 0 {
+      lines.push("  the old terminal will still warn of {flagged.join(", ")}")
+    }
+
+    return lines
+  }
+
+  if hopeful.first() is some(report) {
+    return ["{report.lines()[0]}: CAN'T TELL"] + section(report, "  INCOMPLETE")
+  }
+
+  report = @report(shows_kept: true)
+  printed = report.lines().map(line => "{line}")
+  var lines = ["{printed[0]}: no"] + printed.filter(line => line.contains("CAN'T REMOVE"))
+  for name in names_on(printed[2]).filter(name => avoided.has(name)) {
+    lines.push("  has {name}")
+    lines.append(section(report, "  {name}: ").filter(line => line.starts_with("    from ")))
+  }
+
+  lines
+}
+
+pub fn avoid(starts: [Ticket], avoided: [Text], most: Int) -> CommandResult {
+  lines = starts.flat_map(start => start.advice(avoided, most))
+  counts = [": yes", ": CAN'T TELL", ": no"].map(end => lines.count(line => line.ends_with(end)))
+  CommandResult {
+    exit_code: if counts[0] > 0 { 0 } else { 1 },
+    stdout: "{lines.join("\n")}\n{counts[0]} yes, {counts[1]} can't tell, {counts[2]} no\n",
+  }
+}
