@@ -16,9 +16,13 @@ pub fn Diet.rules_out(self, hazard: Hazard) -> Bool {
   }
 }
 
+pub fn Diet.allows_modifiers(self, order: Order) -> Bool {
+  @allows_doubt or order.modifiers.all(modifier => modifier.is_described())
+}
+
 // This asks the same functions as the `order` command does, so the two can't disagree.
 pub fn Diet.allows(self, kitchen: Kitchen, order: Order) -> Bool {
-  (@allows_doubt or order.modifiers.all(modifier => modifier.is_described()))
+  @allows_modifiers(order)
     and not sources_in(kitchen, order.helpings(kitchen)).any(source => @rules_out(source.hazard))
     and not removals.snags(kitchen, order).any(snag => snag.leaves_food())
 }

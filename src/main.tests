@@ -1,4 +1,5 @@
 // These tests run the real main on a simulated machine, with the real Python.
+import json
 import server/scenarios { CommandResult, run_command }
 import ./cafe { Cafe, Code }
 import ./model { Ticket }
@@ -736,5 +737,42 @@ test "avoid prints just what a plain model does" (
       expect allergens("avoid {names[0]} --most {most} --dish {ticket.dish.name} {keyed}")
         == model.avoid([Ticket { ..ticket, codes: wanted }], names[..1], most)
     }
+  })
+}
+
+test "avoid chooses eight of forty modifiers" with scenarios {
+  cheeses = ["brie", "cheddar", "edam", "feta", "gouda", "manchego", "ricotta", "stilton"]
+  var modifiers = Map<Text, Map<Text, Text>>(), foods = Map<Text, kitchen.Food>()
+  for cheese in cheeses {
+    for other in ["yogurt", "olives", "figs", "grapes"] {
+      modifiers["{other}-{cheese}".upper_ascii()] =
+        Map.of_pairs([("label", "{other} for {cheese}"), ("remove", cheese), ("add", other)])
+    }
+
+    modifiers["no-{cheese}".upper_ascii()] =
+      Map.of_pairs([("label", "no {cheese}"), ("remove", cheese)])
+    foods[cheese] = kitchen.Food { allergens: ["milk"] }
+  }
+
+  foods["platter"] = kitchen.Food { premade: false, parts: ["ham"] + foods.keys() }
+  foods["yogurt"] = kitchen.Food { allergens: ["milk"] }
+  for food in ["olives", "figs", "grapes", "ham"] { foods[food] = kitchen.Food { allergens: [] } }
+  menu = """
+    \{
+      "flags": ["milk"],
+      "modifiers": {json.encode(modifiers)},
+      "dishes": \{"platter": \{"flags": ["milk"], "modifiers": {json.encode(modifiers.keys())}}}
+    }
+    """
+  recipes = json.encode(Kitchen { allergens: ["milk"], foods })
+  stdout = """
+    platter + {cheeses.map(cheese => "olives for {cheese}").join(" + ")}: yes
+      new: none
+      the old terminal will still warn of milk
+    1 yes, 0 can't tell, 0 no
+
+    """
+  scenarios.run(main, autostart: false, files: [("menu", menu), ("kitchen", recipes)], () => {
+    expect allergens("avoid milk --most 8") == CommandResult { stdout }
   })
 }

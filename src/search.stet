@@ -2,6 +2,7 @@
 import ./diet { Diet }
 import ./kitchen { Kitchen }
 import ./order { Order }
+import ./outlook
 import ./terminal { Modifier }
 
 // Returns `start` with at most `most` of the offered modifiers after its own, in their sequence.
@@ -27,6 +28,7 @@ fn first_order(
   offered: [Modifier],
   spare: Size,
 ) -> Order? {
+  if not outlook.is_hopeful(kitchen, diet, order, offered, spare) { return none }
   if diet.allows(kitchen, order) { return order }
   if spare == 0 { return none }
   for at, modifier in offered {

@@ -1,3 +1,5 @@
+import random
+import ./kitchen { Food }
 import ./samples { diner, extra, instead, no }
 
 // The labels on the best order for a guest who avoids one allergen.
@@ -31,4 +33,54 @@ test "the starting order's modifiers stay, come first and don't count" {
 test "a substitute can't bring back a food that the guest wants off" {
   start = Order { ..sandwich, modifiers: [no("lettuce")] }
   expect best("sesame", start, [instead("side salad", "sesame bun")]) is none
+}
+
+const food_count = 16
+
+fn any_food(edit rng: random.Rng, first: Int = 0) -> Text {
+  "food {first + rng.below(food_count - first)}"
+}
+
+// This is larger and sparser than a Cafe, so that more answers take several modifiers.
+fn random_kitchen(edit rng: random.Rng) -> Kitchen {
+  var foods = Map<Text, Food>()
+  for number in 0..food_count {
+    part_count = if number == 0 { 4 } else if number < 7 { 1 + rng.below(2) } else { 0 }
+    foods["food {number}"] = Food {
+      allergens: if part_count == 0 and rng.below(2) == 0 { ["milk"] } else { [] },
+      parts: List.filled_by(part_count, _ => any_food(edit rng, number + 1)),
+      premade: number > 0 and rng.below(4) == 0,
+      incomplete: rng.below(12) == 0,
+    }
+  }
+
+  Kitchen { allergens: ["milk"], foods }
+}
+
+fn random_modifier(edit rng: random.Rng, number: Int) -> Modifier {
+  Modifier {
+    label: "change {number}",
+    removes: if rng.below(8) > 0 { any_food(edit rng) } else { none },
+    adds: if rng.below(2) > 0 { any_food(edit rng) } else { none },
+  }
+}
+
+test "the search finds what trying every choice does" (seed: u64) {
+  var rng = random.new(seed)
+  kitchen = random_kitchen(edit rng)
+  offered = List.filled_by(18, number => random_modifier(edit rng, number))
+  wanted = List.filled_by(rng.below(3), _ => offered[rng.below(offered.size)])
+  start = Order { dish: "food 0", modifiers: wanted }
+  diet = Diet { allergens: ["milk"], allows_doubt: rng.below(2) == 0 }
+
+  var choices: List<List<Int>> = [[]]
+  for at in 0..offered.size {
+    choices.append(choices.filter(choice => choice.size < 4).map(choice => choice + [at]))
+  }
+
+  orders = choices
+    .sorted_by(choice => (choice.size, copy choice))
+    .map(choice => Order { ..start, modifiers: wanted + choice.map(at => offered[at]) })
+  expect best_order(kitchen, diet, start, offered, most: 4)
+    == orders.first_where(order => diet.allows(kitchen, order))
 }

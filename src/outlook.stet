@@ -1,0 +1,124 @@
+// Tells the search when no further modifiers can make an order keep to a diet.
+//
+// It asks which foods would have to come off, and not which modifiers would be used, so several
+// choices for one food don't multiply the work. It may be too hopeful, but it's never too gloomy.
+import ./diet { Diet }
+import ./hazards
+import ./kitchen { Kitchen }
+import ./order { Order }
+import ./plate
+import ./terminal { Modifier }
+
+// At least one of these foods has to come off. If there are none, nothing can help.
+type Need = List<Text>
+
+type Outlook {
+  kitchen: read Kitchen,
+  diet: read Diet,
+  order: read Order,
+  offered: [Modifier],
+  in_dish: Set<Text>,
+}
+
+// The further foods that are to come off, and the others that still could.
+data Plan { off: List<Text>, open: Set<Text> }
+
+// Returns false only if the diet allows no order that puts up to `spare` offered modifiers on this.
+pub fn is_hopeful(
+  kitchen: Kitchen,
+  diet: Diet,
+  order: Order,
+  offered: [Modifier],
+  spare: Size,
+) -> Bool {
+  if not diet.allows_modifiers(order) { return false }
+  in_dish = Set.of(plate.what_is_left(kitchen, order.dish, []).map((portion, _) => portion.food))
+  open = Set.of(offered.filter_map(modifier => modifier.removes))
+  Outlook { kitchen, diet, order, offered, in_dish }.can_finish(Plan { off: [], open }, spare)
+}
+
+fn Outlook.can_finish(self, take plan: Plan, spare: Size) -> Bool {
+  needs = @needs(plan).sorted_by(need => need.size)
+  if needs.is_empty() { return true }
+  if fewest_to_meet(needs) > spare { return false }
+  for food in needs[0] {
+    // Every plan that takes this food off is tried here, so the later ones leave it on.
+    _ = plan.open.swap_remove(food)
+    next = Plan { off: copy plan.off + [food], open: copy plan.open }
+    if @can_finish(next, spare - 1) { return true }
+  }
+
+  false
+}
+
+// A lower bound: needs that have no food in common take a modifier each.
+fn fewest_to_meet(needs: [Need]) -> Size {
+  var counted = Set<Text>(), count = 0
+  for need in needs {
+    if need.any(food => counted.has(food)) { continue }
+    counted.extend(need)
+    count += 1
+  }
+
+  count
+}
+
+fn Outlook.needs(self, plan: Plan) -> List<Need> {
+  @needs_in(plan, none)
+    + @order.modifiers.flat_map(modifier => @needs_in(plan, modifier))
+    + plan.off.filter_map(food => @need_to_replace(plan, food))
+}
+
+// If every modifier that removes a food adds something wrong, one of those has to be put right.
+fn Outlook.need_to_replace(self, plan: Plan, food: Text) -> Need? {
+  var need = List<Text>()
+  for modifier in @offered {
+    if modifier.removes != food { continue }
+    needs = @needs_in(plan, modifier)
+    need.extend(try needs.min_by(one => one.size))
+  }
+
+  Set.of(need).into_list()
+}
+
+// A need for each unwanted food that's left in what `adder` adds, or with none, in the dish.
+fn Outlook.needs_in(self, plan: Plan, adder: Modifier?) -> List<Need> {
+  top = (if adder is some(modifier) { modifier.adds } else { @order.dish }) else return []
+  removed = (@order.modifiers.filter_map(modifier => modifier.removes) + plan.off).filter(
+    food => @reaches(adder, food)
+  )
+
+  var needs = List<Need>()
+  for portion, route in plate.what_is_left(@kitchen, top, removed) {
+    if not @is_unwanted(plan.off, adder, portion.food) { continue }
+    loose = loose_foods(@kitchen, route)
+    needs.push(loose.filter(food => plan.open.has(food) and @reaches(adder, food)))
+  }
+
+  needs
+}
+
+// Whether a removal of this food applies to the helping, as in `Order.helpings`.
+fn Outlook.reaches(self, adder: Modifier?, food: Text) -> Bool {
+  modifier = adder else return true
+  not @in_dish.has(food) and modifier.removes != food
+}
+
+// Whether a food breaks the diet, or would get a CAN'T REMOVE line, if it's left in the helping.
+fn Outlook.is_unwanted(self, off: [Text], adder: Modifier?, food: Text) -> Bool {
+  hazards.sources_at(@kitchen, food, []).any(source => @diet.rules_out(source.hazard))
+    or @order.modifiers.any(modifier => modifier.removes == food and not is_own(modifier, adder))
+    or (off.has(food)
+      and not @offered.any(modifier => modifier.removes == food and is_own(modifier, adder)))
+}
+
+// Whether the helping is this modifier's substitute, which may keep the food that it replaces.
+fn is_own(modifier: Modifier, adder: Modifier?) -> Bool {
+  adder is some(other) and other.adds == modifier.adds
+}
+
+// The foods on a route that can be taken off: all but its first, down to any premade recipe.
+fn loose_foods(kitchen: Kitchen, route: [Text]) -> [Text] {
+  last = route.find_where(food => kitchen.is_premade(food)) else (route.size - 1)
+  route[1..last + 1]
+}
