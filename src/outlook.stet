@@ -34,21 +34,32 @@ pub fn is_hopeful(
   if not diet.allows_modifiers(order) { return false }
   in_dish = Set.of(plate.what_is_left(kitchen, order.dish, []).map((portion, _) => portion.food))
   open = Set.of(offered.filter_map(modifier => modifier.removes))
-  Outlook { kitchen, diet, order, offered, in_dish }.can_finish(Plan { off: [], open }, spare)
+  outlook = Outlook { kitchen, diet, order, offered, in_dish }
+  var failures = Map<Text, Int>()
+  outlook.can_finish(Plan { off: [], open }, spare, edit failures)
 }
 
-fn Outlook.can_finish(self, take plan: Plan, spare: Size) -> Bool {
+// `failures` counts the times that taking each food off has led nowhere.
+fn Outlook.can_finish(self, take plan: Plan, spare: Size, edit failures: Map<Text, Int>) -> Bool {
   needs = @needs(plan).sorted_by(need => need.size)
-  if needs.is_empty() { return true }
   if fewest_to_meet(needs) > spare { return false }
-  for food in needs[0] {
+
+  // Any need would do. But if a hopeless one came last, it would be tried again for every way of
+  // meeting the others.
+  hardest = needs.min_by(need => ease(need, failures)) else return true
+  for food in hardest {
     // Every plan that takes this food off is tried here, so the later ones leave it on.
     _ = plan.open.swap_remove(food)
     next = Plan { off: copy plan.off + [food], open: copy plan.open }
-    if @can_finish(next, spare - 1) { return true }
+    if @can_finish(next, spare - 1, edit failures) { return true }
+    failures.increment(food)
   }
 
   false
+}
+
+fn ease(need: Need, failures: Map<Text, Int>) -> F64 {
+  F64(need.size) / F64(1 + need.sum(food => failures.get(food) else 0))
 }
 
 // A lower bound: needs that have no food in common take a modifier each.

@@ -92,3 +92,5 @@ Menu().cheeses(5, 4, salad).expect("too many that need changing", "no")
 Menu().cheeses(5, 4, fruit).cheeses(2, 5, salad).expect("the last two need changing", "no")
 Menu().nested(8, 5).expect("eight nested cheeses", "yes", 8)
 Menu().nested(9, 4).expect("nine nested cheeses", "no")
+Menu().nested(7, 4).nested(1, 5, cheese).expect("only cheese for the last nested one", "no")
+Menu().nested(7, 4).nested(1, 5, salad).expect("the last nested one needs changing", "no")
