@@ -7,7 +7,7 @@
 import cli
 import io
 import system
-import ./advice { Request }
+import ./advice { Advice, Request }
 import ./comparison { Comparison }
 import ./kitchen { Kitchen }
 import ./removals
@@ -134,6 +134,24 @@ fn print_comparisons(
 }
 
 fn advise_guest(restaurant: Restaurant, keyed: [Text], options: Avoid) -> Outcome {
+  // Each dish is searched for what the guest asked.
+  claim before advice.advise(_, _, asked) {
+    asked.wanted == options.wanted
+      and asked.most == options.most
+      and last advice.match_allergens(_, keys) returned names
+      and keys == keyed
+      and names == asked.allergens
+  }
+
+  // What's printed is the advice that was worked out, and any yes in it decides the outcome.
+  claim if succeeds {
+    last report.describe_advice(_, _, shown) returned text
+      and io.printed() == text.bytes
+      and shown.size == advice.advise.calls.size
+      and (every at, call in advice.advise.calls { call.result == shown[at] })
+      and (result is :all_is_well) == any one in shown { one.answer is :yes }
+  }
+
   allergens = advice.match_allergens(restaurant.kitchen, keyed) catch advice.UnknownAllergen(e) {
     fail Failure { message: "the kitchen declares no allergen called \"{e.keyed}\"" }
   }
@@ -144,7 +162,14 @@ fn advise_guest(restaurant: Restaurant, keyed: [Text], options: Avoid) -> Outcom
   }
 
   request = Request { allergens, wanted: options.wanted, most: options.most }
-  given = dishes.map(dish => advice.advise(restaurant, dish, request))
+  var given = List<Advice>()
+  for dish in dishes {
+    invariant given.size == advice.advise.calls.size
+    invariant every at, call in advice.advise.calls { call.result == given[at] }
+
+    given.push(advice.advise(restaurant, dish, request))
+  }
+
   io.write_stdout(report.describe_advice(restaurant.kitchen, allergens, given))
   if given.any(one => one.answer is :yes) { :all_is_well } else { :needs_attention }
 }
@@ -159,6 +184,13 @@ fn run(options: Options) -> Outcome {
 
   claim if succeeds and options.command is :compare(dishes, _) {
     last compare_dishes(_, asked, _) returned outcome and asked == dishes and outcome == result
+  }
+
+  claim if succeeds and options.command is :avoid(allergens, avoid) {
+    last advise_guest(_, asked, given) returned outcome
+      and asked == allergens
+      and given == avoid
+      and outcome == result
   }
 
   restaurant = open_restaurant(options)

@@ -14,6 +14,17 @@ pub spec fn Order.removes(self, food: Text) -> Bool {
   any modifier in @modifiers { modifier.removes == food }
 }
 
+// Whether this is `start` with some of the offered modifiers put on, in any sequence.
+pub spec fn Order.builds_on(self, start: Order, offered: [Modifier]) -> Bool {
+  @dish == start.dish
+    and (every modifier in start.modifiers { @modifiers.has(modifier) })
+    and every modifier in @modifiers { start.modifiers.has(modifier) or offered.has(modifier) }
+}
+
+pub spec fn Order.count_beyond(self, start: Order) -> Int {
+  @modifiers.count(modifier => not start.modifiers.has(modifier))
+}
+
 // Whether the dish has this food at any depth, before anything is taken off.
 pub spec fn Order.dish_has(self, kitchen: Kitchen, food: Text) -> Bool {
   any route: plate.Route {

@@ -23,11 +23,19 @@ pub fn describe(kitchen: Kitchen, comparison: Comparison, detail: Detail) -> Tex
 
 // `allergens` are the guest's, sorted.
 pub fn describe_advice(kitchen: Kitchen, allergens: [Text], dishes: [Advice]) -> Text {
-  lines = dishes.flat_map(advice => advice_lines(kitchen, allergens, advice))
-  join_lines(lines + [count_line(dishes)])
+  claim has_just_lines(result, menu_lines(kitchen, allergens, dishes))
+
+  join_lines(menu_lines(kitchen, allergens, dishes))
+}
+
+fn menu_lines(kitchen: Kitchen, allergens: [Text], dishes: [Advice]) -> List<Text> {
+  dishes.flat_map(advice => advice_lines(kitchen, allergens, advice)) + [count_line(dishes)]
 }
 
 fn advice_lines(kitchen: Kitchen, allergens: [Text], advice: Advice) -> List<Text> {
+  claim result.size > 0
+    and result[0] == "{title(advice.comparison.order)}: {answer_text(advice.answer)}"
+
   comparison = advice.comparison
   var lines: List<Text> = ["{title(comparison.order)}: {answer_text(advice.answer)}"]
   match advice.answer {
@@ -138,6 +146,17 @@ fn title(order: Order) -> Text { ([order.dish] + order.labels()).join(" + ") }
 fn new_line(comparison: Comparison) -> Text { "  new: {new_warnings(comparison)}" }
 
 fn incomplete_lines(kitchen: Kitchen, comparison: Comparison) -> List<Text> {
+  claim if not comparison.is_complete() {
+    result.has(incomplete_line)
+      and every source in shown_sources(kitchen, comparison, :missing_information) {
+        result.has(source_line(kitchen, source))
+      }
+  }
+
+  claim every modifier in comparison.order.modifiers {
+    if not modifier.is_described() { result.has(undescribed_line(modifier)) }
+  }
+
   if comparison.is_complete() { return [] }
   var lines: List<Text> = [incomplete_line]
   lines.append(source_lines(kitchen, shown_sources(kitchen, comparison, :missing_information)))
