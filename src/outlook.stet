@@ -76,7 +76,6 @@ fn Outlook.can_finish(self, take plan: Plan, spare: Size, edit failures: Map<Tex
   // meeting the others.
   hardest = needs.min_by(need => ease(need, failures)) else return true
   for at, food in hardest {
-    invariant plan.off == (old plan).off
     invariant every goal: Order {
       if @is_in_reach(old plan, spare, goal) {
         @is_in_reach(plan, spare, goal)

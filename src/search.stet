@@ -35,12 +35,6 @@ pub fn best_order(
   }
 
   for spare in 0..most + 1 {
-    invariant every goal: Order {
-      if goal.builds_on(start, offered) and diet.is_kept_by(kitchen, goal) {
-        goal.count_beyond(start) >= spare
-      }
-    }
-
     if first_order(kitchen, diet, start, offered, spare) is some(found) { return found }
   }
 

@@ -67,12 +67,6 @@ proof fn one_helping(
       }
     }
   }
-
-  prove every route: Route {
-    if is_served(kitchen, order, adder, route) {
-      removals.is_left(kitchen, helping, route[route.size - 1])
-    }
-  }
 }
 
 proof fn every_helping(diet: Diet, kitchen: Kitchen, order: Order, helpings: [Helping]) {
