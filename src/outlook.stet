@@ -170,7 +170,7 @@ fn Outlook.need_to_replace(self, plan: Plan, food: Text) -> Need? {
   Set.of(need).into_list()
 }
 
-// A need for each unwanted food that's left in what `adder` adds, or with none, in the dish.
+// The needs of what `adder` adds, or with none, of the dish.
 fn Outlook.needs_in(self, plan: Plan, adder: Modifier?) -> List<Need> {
   claim every goal: Order {
     if @leads_to(plan, goal) and @diet.is_clean(@kitchen, goal, adder) {
@@ -178,17 +178,37 @@ fn Outlook.needs_in(self, plan: Plan, adder: Modifier?) -> List<Need> {
     }
   }
 
-  top = (if adder is some(modifier) { modifier.adds } else { @order.dish }) else return []
-  removed = (@order.modifiers.filter_map(modifier => modifier.removes) + plan.off).filter(
-    food => @reaches(adder, food)
-  )
+  removed = @order.modifiers.filter_map(modifier => modifier.removes) + plan.off
+  var cut = removed.filter(food => @reaches(adder, food)), needs = List<Need>()
 
-  prove every food: Text {
-    removed.has(food) == ((@order.removes(food) or plan.off.has(food)) and @reaches(adder, food))
+  // Recipes can share a food, and a pass sees only one route to it. So cut those, and look again.
+  loop {
+    invariant @covers_removals(plan, adder, cut)
+    invariant every goal: Order {
+      if @leads_to(plan, goal) and @diet.is_clean(@kitchen, goal, adder) {
+        every need in needs { meets(still_to_come_off(@order, plan.off, goal), need) }
+      }
+    }
+
+    found = @needs_without(plan, adder, cut)
+    needs.extend(found)
+    if found.all(need => need.is_empty()) { return needs }
+    for need in found { cut.extend(need) }
+  }
+}
+
+// A need for the shortest route to each unwanted food that's left, once `cut` is taken off.
+fn Outlook.needs_without(self, plan: Plan, adder: Modifier?, cut: [Text]) -> List<Need> {
+  proved require @covers_removals(plan, adder, cut)
+  claim every goal: Order {
+    if @leads_to(plan, goal) and @diet.is_clean(@kitchen, goal, adder) {
+      every need in result { meets(still_to_come_off(@order, plan.off, goal), need) }
+    }
   }
 
+  top = (if adder is some(modifier) { modifier.adds } else { @order.dish }) else return []
   var needs = List<Need>()
-  for portion, route in plate.what_is_left(@kitchen, top, removed) {
+  for portion, route in plate.what_is_left(@kitchen, top, cut) {
     invariant every goal: Order {
       if @leads_to(plan, goal) and @diet.is_clean(@kitchen, goal, adder) {
         every one in needs { meets(still_to_come_off(@order, plan.off, goal), one) }
@@ -196,7 +216,7 @@ fn Outlook.needs_in(self, plan: Plan, adder: Modifier?) -> List<Need> {
     }
 
     if not @is_unwanted(plan, adder, portion.food) { continue }
-    proof diet.remains_unless_cut(@kitchen, top, removed, route)
+    proof diet.remains_unless_cut(@kitchen, top, cut, route)
     prove every goal: Order {
       if @leads_to(plan, goal) and @diet.is_clean(@kitchen, goal, adder) {
         not diet.is_served(@kitchen, goal, adder, route)

@@ -55,6 +55,16 @@ class Menu:
             self.parts.append(food)
         return self
 
+    def shared(self, count, depth):
+        """One cheese, which can't come off by itself, is deep inside each of the recipes."""
+        cheese = self.cheese()
+        for _ in range(count):
+            food = cheese
+            for _ in range(depth):
+                food = self.offer(self.recipe(food))
+            self.parts.append(food)
+        return self
+
     def with_fixed(self, **entry):
         self.parts.append(self.food(**entry))
         return self
@@ -94,3 +104,5 @@ Menu().nested(8, 5).expect("eight nested cheeses", "yes", 8)
 Menu().nested(9, 4).expect("nine nested cheeses", "no")
 Menu().nested(7, 4).nested(1, 5, cheese).expect("only cheese for the last nested one", "no")
 Menu().nested(7, 4).nested(1, 5, salad).expect("the last nested one needs changing", "no")
+Menu().shared(8, 5).expect("eight recipes that share a cheese", "yes", 8)
+Menu().shared(9, 4).expect("nine recipes that share a cheese", "no")

@@ -36,6 +36,12 @@ spec fn meets(foods: [Text], need: [Text]) -> Bool {
   any food in need { foods.has(food) }
 }
 
+spec fn Outlook.covers_removals(self, plan: Plan, adder: Modifier?, cut: [Text]) -> Bool {
+  every food: Text {
+    if (@order.removes(food) or plan.off.has(food)) and @reaches(adder, food) { cut.has(food) }
+  }
+}
+
 spec fn Outlook.leads_to(self, plan: Plan, goal: Order) -> Bool {
   (every food: Text { @in_dish.has(food) == goal.dish_has(@kitchen, food) })
     and goal.builds_on(@order, @offered)
