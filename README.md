@@ -3,7 +3,8 @@
 Works out a customized dish's allergens from its nested recipes and shared equipment, and shows
 where an order terminal's old routine gets them wrong. That routine, in legacy/order_terminal.py,
 only clears and sets flags, so "no cheese" clears milk even when the sauce has butter. This command
-still calls it, in a sandbox, to look up modifiers and to get the old answer.
+still calls it, in a sandbox, to look up modifiers and to get the old answer. It also finds what a
+guest with allergies can have.
 
 Build it with `stet build`, which needs Python 3.11 and a C compiler. That writes tmp/main, and
 tmp/main.foreign, which has to stay beside it.
@@ -25,6 +26,14 @@ tmp/main.foreign, which has to stay beside it.
       11 where it missed one
       0 where it gave one that nothing carries
       2 incomplete
+    $ tmp/main avoid milk sesame $diner
+    chicken sandwich + no cheese + no sauce + gluten-free bun: yes
+      new: egg
+    fish and chips: yes
+      new: egg, fish, gluten, mustard, shellfish
+    tofu bowl + no chili crisp: yes
+      new: peanut, soy
+    3 yes, 0 can't tell, 0 no
 
 - `order DISH [MODIFIER...]` shows every warning of one order, with its sources. It exits with 1 if
   the result is incomplete, or if a food that was to be removed is still there, other than in its
@@ -33,8 +42,20 @@ tmp/main.foreign, which has to stay beside it.
   source of every warning that differs from the old routine's or from the plain dish's.
   `--differences` leaves out the complete orders on which the two routines agree. It exits with 1 if
   the old routine lacks a warning anywhere, or if any result is incomplete.
-- Both exit with 2 for a bad file or command line, a name that isn't on the menu, or output that
-  can't be written. But a closed pipe ends `compare` quietly, with 141.
+- `avoid ALLERGEN... [--most N] [--dish DISH] [--with MODIFIER]...` finds an order that's free of
+  those allergens, for each dish or just for `--dish`. It starts from the dish and any `--with`
+  modifiers, which need `--dish`. It then puts on as few more as it can, up to `--most` (0 to 8, and
+  4 if it's left out). A tie goes to the dish's earlier modifiers. It exits with 1 if no dish gets a
+  yes.
+  - **yes:** `order` calls it complete, has no CAN'T REMOVE line and warns of none of them. A further
+    line says if the old terminal will still warn of any.
+  - **CAN'T TELL:** no order gets a yes, but this one has no known source of them and no CAN'T
+    REMOVE line. What information is missing is listed.
+  - **no:** there's neither. The starting order is shown, with its CAN'T REMOVE lines and its sources
+    of those allergens.
+- All three exit with 2 for a bad file or command line, a name that isn't on the menu, an allergen
+  that the kitchen doesn't declare, or output that can't be written. But a closed pipe ends
+  `compare` quietly, with 141.
 
 **A removal applies everywhere that it can, and the cook has to follow that.** "No butter" on a plate
 of toast and mash means no butter in either, and the milk warning is lifted on that understanding.
@@ -111,6 +132,12 @@ any kitchen and any number of modifiers, in every run that finishes.
   puts in its place.
 - No name from a file can break a line of the report in two.
 
+**What a guest can have**
+- An order that gets a yes is complete, has no CAN'T REMOVE line, and warns of none of the allergens
+  that the guest's were matched to. The matching is only tested.
+- If any order within `--most` is like that, with the dish's modifiers in any sequence, the dish gets
+  a yes. The order that's offered begins with the starting order, and no such order is shorter.
+
 **The output and the exit codes**
 - `order` prints that report. It then exits with 1 if the result is incomplete or has a CAN'T REMOVE
   line, and otherwise with 0.
@@ -119,16 +146,19 @@ any kitchen and any number of modifiers, in every run that finishes.
   lacks an old flag for something that's carried.
 - Once it has printed its counts, `compare` exits with 1 just if an order that it counted is
   incomplete, or lacks an old flag for something that's carried.
+- `avoid` prints each answer that it works out, after its order's title. It then exits with 0 just
+  if one of them is a yes.
 
 The claims about lines say which ones the report has. They share the functions that word a source,
-a removal and a verdict with the code, so that wording is only tested.
+a removal, a verdict, a title and an answer with the code, so that wording is only tested.
 
 ## What's checked as it runs
 - The Python's answers fit their types, and it gives the old flags for the plain dish and after
   each modifier. If not, the program stops.
+- Keying in the labels of an order that `avoid` offers gives that same order. If not, it stops.
 
 ## What's only tested
-A plain model in src/model.tests says all that both commands should print, and their exit codes. The
+A plain model in src/model.tests says all that each command should print, and its exit code. The
 real main and the real Python have to match it on generated menus and kitchens, of six foods and
 up to eight modifiers in an order. With the example tests, that's the only check of:
 - The Python, including the modifier lookup and the old flags, and reading the command line and the
@@ -141,10 +171,17 @@ up to eight modifiers in an order. With the example tests, that's the only check
   That any further line names a new recipe, by a shortest route through it.
 - Which dishes `compare` goes through, that it counts the orders that it works out, and that it
   prints their reports and the right counts.
+- For `avoid`: which of the kitchen's allergens a name stands for, which dishes it goes through, how
+  ties are broken, whether a dish with no yes gets CAN'T TELL or no, the lines under an answer, and
+  the counts. The search is also compared with trying every choice, on 16 foods and 18 modifiers.
 
 Scripts in test/ check size: 46,600 orders take from 10 to 45 seconds, by the machine, and an order
 is no slower if its dish offers 300 modifiers. A recipe 1,000 levels deep takes under a second, but
 time and memory grow with the square of the depth, and so may the report's size. Each allergen
 that's shown takes one more pass over the recipes.
+
+`avoid --most 8` takes about half a second or less on each of test/avoid.py's menus, which have 100
+dishes with 40 modifiers each. Its speed isn't proved. It never gives up on a search, so a menu that
+was contrived against it could take far longer.
 
 Nothing can check that the kitchen file is true to the kitchen.
