@@ -29,6 +29,10 @@ pub fn describe_advice(kitchen: Kitchen, allergens: [Text], dishes: [Advice]) ->
 }
 
 fn menu_lines(kitchen: Kitchen, allergens: [Text], dishes: [Advice]) -> List<Text> {
+  claim every advice in dishes {
+    every line in advice_lines(kitchen, allergens, advice) { result.has(line) }
+  }
+
   dishes.flat_map(advice => advice_lines(kitchen, allergens, advice)) + [count_line(dishes)]
 }
 
