@@ -1,5 +1,8 @@
 # Notes
 
+## Open questions
+- Is a premade food's own equipment ever used while the order is made, as when premade nuggets are fried to order? The kitchen file can't say, so a `skip` leaves that warning on (rules 1 and 3). To let it be skipped, put the equipment on a made-to-order recipe that has the premade food as its part.
+
 ## Rules that must always hold
 1. I'm warned of an allergen as long as any ingredient that's left, however deeply nested, or any shared equipment that it's cooked on, carries it.
 2. If information is missing for anything that's left, I'm told that the result is incomplete, and never that a warning is gone.
@@ -11,12 +14,17 @@
 8. An order is never called complete if one of its modifiers names no food and isn't marked as changing none.
 9. If I key in an order that got a yes, `order` calls it complete, has no CAN'T REMOVE line, and warns of none of my allergens.
 10. If any order within the limit suits me, the dish gets a yes, and no order with fewer modifiers would have suited.
+11. A menu with no `skip` gets the same answers as it did before there was such a field.
+12. A `skip` takes no food off my plate, and changes nothing about any other equipment.
 
 ## Other rules
 - A removal takes the food out of every made-to-order recipe in the dish, at any depth. Whatever is inside a premade recipe stays, even if a loose portion of the same food comes off.
 - A removal reaches into an added recipe only if the dish itself doesn't have that food. So "no croutons" applies to an added salad, but "no cheese" on a cheese sandwich leaves added cheese fries alone.
 - What a modifier adds is always served, even if another modifier removes it, or if the food that it replaces isn't there or can't come off. A substitute keeps its own portion of the food that it replaces, with its warnings, and that gets no CAN'T REMOVE line.
-- Equipment stops counting only when every food that's cooked on it is off. Removing a recipe's parts doesn't remove the recipe.
+- Equipment stops counting only when every food that's cooked on it is off, or goes in a clean pan. Removing a recipe's parts doesn't remove the recipe.
+- A `skip` doesn't reach a premade food or anything inside one, since those were cooked before the order. Their equipment keeps its warnings and its missing information. The `skip` gets no line for that, and the exit code doesn't change.
+- A `skip` names no food, so a modifier that has only a `skip` still needs `changes_no_food`.
+- A "took away" line names the modifier that removed a food on its route, or if none did, the first one keyed in that skips its equipment.
 - Equipment carries only what the kitchen file declares for it. Nothing is inferred from the other dishes that use it.
 - An order that removes something from a premade sauce is still answered. The ingredient stays, with its warnings, and gets a CAN'T REMOVE line.
 - An incomplete result lifts no warning. If the plain dish had one, or the old routine raised it at any point in the order, it stays as "unconfirmed".
