@@ -12,12 +12,13 @@ from collections import namedtuple
 
 # `remove` and `add` name a food, or are None. `minus` and `plus` are allergen bits.
 # `changes_no_food` says that it's meant to name no food, as "well done" is.
-Modifier = namedtuple("Modifier", "label remove add changes_no_food minus plus")
+# `skip` names the equipment that a clean pan stands in for, or is None.
+Modifier = namedtuple("Modifier", "label remove add skip changes_no_food minus plus")
 
 # `keys` maps each code, label and alias to one of `modifiers`.
 Dish = namedtuple("Dish", "name flags modifiers keys")
 
-MODIFIER_FIELDS = ("label", "aliases", "remove", "add", "changes_no_food", "minus", "plus")
+MODIFIER_FIELDS = ("label", "aliases", "remove", "add", "skip", "changes_no_food", "minus", "plus")
 
 
 class MenuError(Exception):
@@ -85,9 +86,9 @@ class Menu:
         return dish
 
     def _read_modifier(self, fields, where):
-        remove, add = (
+        remove, add, skip = (
             None if fields.get(field) is None else _name(fields[field], f"{where}: {field}")
-            for field in ("remove", "add")
+            for field in ("remove", "add", "skip")
         )
         changes_no_food = fields.get("changes_no_food", False)
         if not isinstance(changes_no_food, bool):
@@ -99,7 +100,7 @@ class Menu:
         if plus and add is None:
             raise MenuError(f"{where} sets a flag, but doesn't say what it adds")
         label = _name(fields.get("label"), f"{where}: label")
-        return Modifier(label, remove, add, changes_no_food, minus, plus)
+        return Modifier(label, remove, add, skip, changes_no_food, minus, plus)
 
     def _read_flags(self, value, where):
         flags = 0

@@ -20,6 +20,7 @@ def to_modifier(modifier: order_terminal.Modifier) -> Modifier:
         label=modifier.label,
         removes=modifier.remove,
         adds=modifier.add,
+        skips=modifier.skip,
         changes_no_food=modifier.changes_no_food,
     )
 

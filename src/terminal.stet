@@ -6,6 +6,7 @@ pub data Modifier {
   removes: Text? = none,
   adds: Text? = none,
   changes_no_food: Bool = false,  // It's meant to have neither, as "well done" is.
+  skips: Text? = none,            // The equipment that a clean pan stands in for.
 }
 
 // Whether the menu says what it does to the food. If not, it might add anything.

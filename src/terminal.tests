@@ -25,6 +25,19 @@ test "a modifier is looked up by the old module" {
     == Modifier { label: "no sauce", removes: "tartar sauce" }
 }
 
+test "a modifier can skip equipment, which doesn't change the old flags" {
+  menu = Menu.parse("""
+    \{
+      "flags": ["fish"],
+      "modifiers": \{"PAN": \{"label": "clean pan", "skip": "fryer", "changes_no_food": true}},
+      "dishes": \{"fries": \{"flags": ["fish"], "modifiers": ["PAN"]}}
+    }
+    """)
+  expect menu.look_up("fries", "PAN")
+    == Modifier { label: "clean pan", changes_no_food: true, skips: "fryer" }
+  expect menu.flag_history("fries", ["PAN"]) == [["fish"], ["fish"]]
+}
+
 test "the history has the old flags before and after each modifier" {
   expect diner().flag_history("chicken sandwich", ["no sauce", "add pesto"]) == [
     ["egg", "gluten", "milk", "mustard", "sesame"],

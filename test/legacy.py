@@ -43,6 +43,11 @@ class LookUp(unittest.TestCase):
         modifier = menu.look_up(menu.dish("toast"), "B")
         self.assertEqual((modifier.add, modifier.changes_no_food), ("jam", False))
 
+    def test_a_dish_can_change_a_skip_or_take_it_back(self):
+        for override, skip in [({}, "fryer"), ({"skip": "wok"}, "wok"), ({"skip": None}, None)]:
+            menu = Menu(menu_with({"label": "b", "skip": "fryer"}, overrides={"B": override}))
+            self.assertEqual(menu.look_up(menu.dish("toast"), "B").skip, skip)
+
     def test_another_dishs_modifier_is_refused(self):
         with self.assertRaisesRegex(MenuError, 'chicken sandwich has no modifier "mild"'):
             MENU.look_up(SANDWICH, "mild")
@@ -78,6 +83,9 @@ class BadMenus(unittest.TestCase):
             (menu_with({"label": "b", "changes_no_food": None}), "B: changes_no_food has to be true or false"),
             (menu_with({"label": "b", "changes_no_food": "true"}), "B: changes_no_food has to be true or false"),
             (menu_with({"label": "b", "changes_no_food": True, "remove": "jam"}), "B has changes_no_food, but"),
+            (menu_with({"label": "b", "skip": ["fryer"]}), "B: skip has to be a name"),
+            (menu_with({"label": "b", "skip": " "}), "B: skip has to be a name"),
+            (menu_with({"label": "b"}, overrides={"B": {"skip": False}}), "B: skip has to be a name"),
             (menu_with({"label": "b", "minus": ["mlik"]}), "isn't one of the menu's flags"),
             (menu_with({"label": "Plain"}), "stands for two modifiers"),
             (menu_with({"label": "b"}, modifiers=["C"]), "isn't one of the menu's modifiers"),
