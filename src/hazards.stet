@@ -1,7 +1,7 @@
 // Finds the allergens and the missing information on a plate, and where each one comes from.
 import ./kitchen { Equipment, Food, Kitchen }
 import ./order { Helping }
-import ./plate { Route, remains }
+import ./plate { Portion, Route, remains }
 
 // Missing information is traced just as an allergen is, since it may hide one.
 pub type Hazard = allergen(Text) | missing_information
@@ -34,9 +34,31 @@ pub spec fn brings(kitchen: Kitchen, name: Text, equipment: Text?, hazard: Hazar
     and equipment_carries(kitchen, shared, hazard)
 }
 
+// Whether a clean pan stands in for this source. It's too late for anything that's premade.
+pub spec fn is_skipped(kitchen: Kitchen, skipped: [Text], source: Source) -> Bool {
+  source.equipment is some(shared)
+    and skipped.has(shared)
+    and not plate.has_premade(kitchen, source.route)
+}
+
+// Whether a portion brings a hazard even though the cook leaves some equipment alone.
+pub spec fn still_brings(
+  kitchen: Kitchen,
+  skipped: [Text],
+  portion: Portion,
+  equipment: Text?,
+  hazard: Hazard,
+) -> Bool {
+  brings(kitchen, portion.food, equipment, hazard)
+    and not (equipment is some(shared)
+      and skipped.has(shared)
+      and portion.is_cooked_to_order(kitchen))
+}
+
 pub spec fn is_in(kitchen: Kitchen, helping: Helping, source: Source) -> Bool {
   remains(kitchen, helping.food, helping.removed, source.route)
     and brings(kitchen, source.route[source.route.size - 1], source.equipment, source.hazard)
+    and not is_skipped(kitchen, helping.skipped, source)
 }
 
 pub spec fn has_hazard(sources: [Source], hazard: Hazard) -> Bool {
@@ -119,6 +141,29 @@ pub fn sources_at(kitchen: Kitchen, name: Text, route: Route) -> List<Source> {
   sources
 }
 
+// A portion's own hazards, less those that a clean pan spares it.
+pub fn sources_of(
+  kitchen: Kitchen,
+  skipped: [Text],
+  portion: Portion,
+  route: Route,
+) -> List<Source> {
+  claim every source in result {
+    source.route == route
+      and still_brings(kitchen, skipped, portion, source.equipment, source.hazard)
+  }
+
+  claim every source: Source {
+    if still_brings(kitchen, skipped, portion, source.equipment, source.hazard) {
+      result.has(Source { ..source, route })
+    }
+  }
+
+  sources = sources_at(kitchen, portion.food, route)
+  if skipped.is_empty() or not portion.is_cooked_to_order(kitchen) { return sources }
+  sources.filter(source => not (source.equipment is some(shared) and skipped.has(shared)))
+}
+
 fn sources_in_helping(kitchen: Kitchen, helping: Helping) -> List<Source> {
   claim every source: Source {
     if is_in(kitchen, helping, source) {
@@ -133,13 +178,14 @@ fn sources_in_helping(kitchen: Kitchen, helping: Helping) -> List<Source> {
   for portion, route in left {
     invariant every source: Source {
       every done, _ in left {
-        if not _rest.has(done) and brings(kitchen, done.food, source.equipment, source.hazard) {
+        if not _rest.has(done)
+            and still_brings(kitchen, helping.skipped, done, source.equipment, source.hazard) {
           has_carrier(sources, done.food, source.equipment, source.hazard)
         }
       }
     }
 
-    sources.append(sources_at(kitchen, portion.food, route))
+    sources.append(sources_of(kitchen, helping.skipped, portion, route))
   }
 
   sources

@@ -1,6 +1,6 @@
 // Finds the recipes that hold a source, but that its shortest route passes by. If the toast and the
 // mash both have butter, the route through the toast would leave the mash looking free of milk.
-import ./hazards { Hazard, Source, brings, is_in, sources_at }
+import ./hazards { Hazard, Source, is_in, sources_of, still_brings }
 import ./kitchen { Kitchen }
 import ./order { Helping }
 import ./plate { Portion, Route, is_kept_part, leads_to }
@@ -103,7 +103,7 @@ fn Trail.of(kitchen: Kitchen, helping: Helping, wanted: [Hazard]) -> Trail {
   }
 
   left = plate.what_is_left(kitchen, helping.food, helping.removed)
-  var ways = carriers(kitchen, left, wanted)
+  var ways = carriers(kitchen, helping.skipped, left, wanted)
   add_holders(edit ways, holders_by_part(kitchen, helping.removed, left))
   trail = Trail { left, ways }
 
@@ -119,32 +119,43 @@ fn Trail.of(kitchen: Kitchen, helping: Helping, wanted: [Hazard]) -> Trail {
 }
 
 // The portions that carry a wanted hazard themselves. Equipment makes a line longer, so it's last.
-fn carriers(kitchen: Kitchen, left: Map<Portion, Route>, wanted: [Hazard]) -> Map<Portion, Way> {
-  claim every portion, way in result { way.next is none and way.ends_at(kitchen, wanted, portion) }
+fn carriers(
+  kitchen: Kitchen,
+  skipped: [Text],
+  left: Map<Portion, Route>,
+  wanted: [Hazard],
+) -> Map<Portion, Way> {
+  claim every portion, way in result {
+    way.next is none and way.ends_at(kitchen, skipped, wanted, portion)
+  }
+
   claim every portion, _ in left {
     every source: Source {
       if wanted.has(source.hazard)
-          and brings(kitchen, portion.food, source.equipment, source.hazard) {
+          and still_brings(kitchen, skipped, portion, source.equipment, source.hazard) {
         result.has(portion)
       }
     }
   }
 
-  ends =
-    left.keys().filter_map(portion => own_way(kitchen, wanted, portion).map(way => (portion, way)))
+  ends = left.keys()
+    .filter_map(portion => own_way(kitchen, skipped, wanted, portion).map(way => (portion, way)))
   Map.of_pairs(ends.sorted_by(((_, way)) => way.equipment is not none))
 }
 
-fn own_way(kitchen: Kitchen, wanted: [Hazard], portion: Portion) -> Way? {
-  claim if result is some(way) { way.next is none and way.ends_at(kitchen, wanted, portion) }
+fn own_way(kitchen: Kitchen, skipped: [Text], wanted: [Hazard], portion: Portion) -> Way? {
+  claim if result is some(way) {
+    way.next is none and way.ends_at(kitchen, skipped, wanted, portion)
+  }
+
   claim every source: Source {
     if wanted.has(source.hazard)
-        and brings(kitchen, portion.food, source.equipment, source.hazard) {
+        and still_brings(kitchen, skipped, portion, source.equipment, source.hazard) {
       result is not none
     }
   }
 
-  sources = sources_at(kitchen, portion.food, [])
+  sources = sources_of(kitchen, skipped, portion, [])
   carried = wanted.flat_map(hazard => sources.filter(source => source.hazard == hazard))
   source = try carried.min_by(source => source.equipment is not none)
   Way { hazard: source.hazard, equipment: source.equipment }

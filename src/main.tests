@@ -776,3 +776,199 @@ test "avoid chooses eight of forty modifiers" with scenarios {
     expect allergens("avoid milk --most 8") == CommandResult { stdout }
   })
 }
+
+const chip_shop_menu = """
+  \{
+    "flags": ["egg", "fish", "gluten", "milk", "soy"],
+    "modifiers": \{
+      "GRILL": \{
+        "label": "grilled fish", "remove": "battered cod", "add": "grilled cod", "minus": ["gluten"]
+      },
+      "NOFRY": \{"label": "no fries", "remove": "fries"},
+      "FRIES": \{"label": "add fries", "add": "fries"},
+      "SAUTE": \{"label": "add pan fries", "add": "fries", "skip": "fryer"},
+      "PAN": \{"label": "clean pan", "skip": "fryer", "changes_no_food": true},
+      "OWN": \{"label": "cook separately", "skip": "fryer", "changes_no_food": true}
+    },
+    "dishes": \{
+      "fish and chips": \{
+        "flags": ["egg", "fish", "gluten"], "modifiers": ["GRILL", "PAN", "OWN", "NOFRY"]
+      },
+      "stir-fry": \{"flags": ["soy"], "modifiers": ["PAN"], "overrides": \{"PAN": \{"skip": "wok"}}},
+      "steak": \{"flags": ["milk"], "modifiers": ["FRIES", "SAUTE", "PAN"]}
+    }
+  }
+  """
+
+const chip_shop_kitchen = """
+  \{
+    "allergens": ["egg", "fish", "gluten", "milk", "shellfish", "soy"],
+    "equipment": \{
+      "fryer": \{"allergens": ["fish", "gluten", "shellfish"]},
+      "grill": \{"allergens": ["milk"]},
+      "wok": \{"allergens": ["shellfish"], "incomplete": true}
+    },
+    "foods": \{
+      "fish and chips": \{"premade": false, "parts": ["battered cod", "fries", "tartar sauce"]},
+      "stir-fry": \{"premade": false, "parts": ["tofu"], "equipment": ["wok"]},
+      "steak": \{"allergens": [], "equipment": ["grill"]},
+      "battered cod": \{"premade": false, "parts": ["cod", "flour"], "equipment": ["fryer"]},
+      "grilled cod": \{"premade": false, "parts": ["cod"], "equipment": ["grill"]},
+      "fries": \{"premade": false, "parts": ["potato"], "equipment": ["fryer"]},
+      "tartar sauce": \{"premade": true, "parts": ["egg yolk"]},
+      "cod": \{"allergens": ["fish"]},
+      "flour": \{"allergens": ["gluten"]},
+      "potato": \{"allergens": []},
+      "egg yolk": \{"allergens": ["egg"]},
+      "tofu": \{"allergens": ["soy"]}
+    }
+  }
+  """
+
+fn with_chip_shop(scene: fn()) {
+  files: List<(Str, [u8])> = [("menu", chip_shop_menu), ("kitchen", chip_shop_kitchen)]
+  scenarios.run(main, autostart: false, files: files, scene)
+}
+
+test "a clean pan takes away the fryer's allergens, and leaves the food's own" with scenarios {
+  stdout = """
+    fish and chips + clean pan
+      old: egg, fish, gluten
+      new: egg, fish, gluten
+      egg: kept
+        from fish and chips > tartar sauce (premade) > egg yolk
+      fish: kept
+        from fish and chips > battered cod > cod
+      gluten: kept
+        from fish and chips > battered cod > flour
+      shellfish: removed
+        "clean pan" took away fish and chips > battered cod > shared fryer
+        "clean pan" took away fish and chips > fries > shared fryer
+
+    """
+  with_chip_shop(() => {
+    expect allergens("order 'fish and chips' 'clean pan'") == CommandResult { stdout }
+  })
+}
+
+test "a loss is put down to a removal if there is one, or else to the first skip" with scenarios {
+  stdout = """
+    fish and chips + cook separately + clean pan + grilled fish
+      old: egg, fish
+      new: egg, fish, milk
+      egg: kept
+        from fish and chips > tartar sauce (premade) > egg yolk
+      fish: kept
+        from grilled cod > cod
+      gluten: removed
+        "grilled fish" took away fish and chips > battered cod > shared fryer
+        "cook separately" took away fish and chips > fries > shared fryer
+        "grilled fish" took away fish and chips > battered cod > flour
+      milk: MISSED by the old routine
+        from grilled cod > shared grill
+      shellfish: removed
+        "grilled fish" took away fish and chips > battered cod > shared fryer
+        "cook separately" took away fish and chips > fries > shared fryer
+
+    """
+  with_chip_shop(() => {
+    expect allergens("order 'fish and chips' 'cook separately' 'clean pan' 'grilled fish'")
+      == CommandResult { stdout }
+  })
+}
+
+test "a modifier's skip goes for the food that it adds" with scenarios {
+  stdout = """
+    steak + add pan fries
+      old: milk
+      new: milk
+      milk: kept
+        from steak > shared grill
+
+    """
+  with_chip_shop(() => {
+    expect allergens("order steak 'add pan fries'") == CommandResult { stdout }
+  })
+}
+
+test "a skip of equipment that isn't used gets no line" with scenarios {
+  stdout = """
+    steak + clean pan
+      old: milk
+      new: milk
+      milk: kept
+        from steak > shared grill
+
+    """
+  with_chip_shop(() => {
+    expect allergens("order steak 'clean pan'") == CommandResult { stdout }
+  })
+}
+
+test "compare tries a dish's own skip, which passes on no missing information" with scenarios {
+  stdout = """
+    stir-fry
+      old: soy
+      new: shellfish, soy (INCOMPLETE)
+      INCOMPLETE, so there may be other allergens
+        information is missing for stir-fry > shared wok
+      shellfish: MISSED by the old routine
+        from stir-fry > shared wok
+
+    stir-fry + clean pan
+      old: soy
+      new: soy
+      shellfish: removed
+        "clean pan" took away stir-fry > shared wok
+
+    2 orders compared
+      0 where the old routine wrongly removed a warning
+      1 where it missed one
+      0 where it gave one that nothing carries
+      1 incomplete
+
+    """
+  with_chip_shop(() => {
+    expect allergens("compare stir-fry") == CommandResult { exit_code: 1, stdout }
+  })
+}
+
+test "a skip has to be one name" with scenarios {
+  with_chip_shop(() => {
+    edit_file("menu", `"clean pan", "skip": "fryer"`, `"clean pan", "skip": ["fryer", "grill"]`)
+    expect allergens("order steak") == refused("menu: fish and chips: PAN: skip has to be a name")
+  })
+}
+
+test "a skip has to name the equipment exactly" with scenarios {
+  with_chip_shop(() => {
+    edit_file("menu", `"wok"`, each(`"Wok"`, `"wok "`, `"tofu"`))
+    expect allergens("order stir-fry PAN").stdout.lines()[1..]
+      == allergens("order stir-fry").stdout.lines()[1..]
+  })
+}
+
+test "a skip doesn't say that its modifier changes no food" with scenarios {
+  with_chip_shop(() => {
+    edit_file("menu", `"wok"`, `"wok", "changes_no_food": false`)
+    result = allergens("order stir-fry PAN")
+    expect result.exit_code == 1
+    expect result.stdout.lines()[2..5] == [
+      "  new: shellfish?, soy (INCOMPLETE)",
+      "  INCOMPLETE, so there may be other allergens",
+      `    information is missing for modifier "clean pan"`,
+    ]
+  })
+}
+
+test "a clean pan comes too late for a premade food, and for what's in one" with scenarios {
+  (entry, below) = each((`"tartar sauce": {`, ""), (`"egg yolk": {`, " > egg yolk"))
+  with_chip_shop(() => {
+    edit_file("kitchen", entry, entry + `"equipment": ["fryer"], `)
+    result = allergens("order 'fish and chips' PAN")
+    expect result.exit_code == 0
+    expect result.stdout.lines()[2] == "  new: egg, fish, gluten, shellfish"
+    expect lines_under(result.stdout, "shellfish")
+      == ["    from fish and chips > tartar sauce (premade){below} > shared fryer"]
+  })
+}

@@ -7,11 +7,16 @@ pub data Order { dish: Text, modifiers: List<Modifier> = [] }
 
 pub fn Order.labels(self) -> List<Text> { @modifiers.map(modifier => modifier.label) }
 
-// The dish, or something that a modifier adds to it, with the foods to take off.
-pub data Helping { food: Text, removed: List<Text> }
+// The dish, or something that a modifier adds to it, with the foods to take off and the equipment
+// to leave alone.
+pub data Helping { food: Text, removed: List<Text>, skipped: List<Text> = [] }
 
 pub spec fn Order.removes(self, food: Text) -> Bool {
   any modifier in @modifiers { modifier.removes == food }
+}
+
+pub spec fn Order.skips(self, equipment: Text) -> Bool {
+  any modifier in @modifiers { modifier.skips == equipment }
 }
 
 // Whether this is `start` with some of the offered modifiers put on, in any sequence.
@@ -77,14 +82,20 @@ pub fn Order.helpings(self, kitchen: Kitchen) -> List<Helping> {
     }
   }
 
+  // A skip goes for the dish and for all that's added to it.
+  claim every helping in result {
+    every equipment: Text { helping.skipped.has(equipment) == @skips(equipment) }
+  }
+
   removed = @modifiers.filter_map(modifier => modifier.removes)
+  skipped = @modifiers.filter_map(modifier => modifier.skips)
 
   // "No croutons" can only mean the added salad if the dish has none. But "no cheese" on a sandwich
   // with cheese fries may mean just the sandwich, so the fries keep their cheese and its warning.
   in_dish = plate.what_is_left(kitchen, @dish, [])
   not_in_dish = removed.filter(food => not in_dish.any((portion, _) => portion.food == food))
 
-  var helpings: List<Helping> = [Helping { food: @dish, removed }]
+  var helpings: List<Helping> = [Helping { food: @dish, removed, skipped }]
   prove every food: Text {
     not_in_dish.has(food) == (@removes(food) and not @dish_has(kitchen, food))
   }
@@ -96,6 +107,7 @@ pub fn Order.helpings(self, kitchen: Kitchen) -> List<Helping> {
     helpings.push(Helping {
       food: added,
       removed: not_in_dish.filter(food => modifier.removes != food),
+      skipped,
     })
 
     prove @is_addition(kitchen, modifier, helpings[helpings.size - 1])

@@ -51,6 +51,11 @@ fn Portion.seal(self, kitchen: Kitchen) -> Text? {
   if @sealed_in is none and kitchen.is_premade(@food) { @food } else { @sealed_in }
 }
 
+// A premade food was cooked before the order came in, and so was all that's inside it.
+pub fn Portion.is_cooked_to_order(self, kitchen: Kitchen) -> Bool {
+  @sealed_in is none and not kitchen.is_premade(@food)
+}
+
 pub spec fn is_kept_part(
   kitchen: Kitchen,
   removed: [Text],

@@ -1,4 +1,5 @@
-// Explains what an order's removals did, and what they couldn't do. No warning depends on this.
+// Explains what an order's removals and skips did, and what its removals couldn't do. No warning
+// depends on this.
 import ./hazards { Hazard, Source, has_hazard, is_in, sources_in }
 import ./holders
 import ./kitchen { Kitchen }
@@ -16,14 +17,17 @@ pub spec fn has_loss(losses: [Loss], hazard: Hazard) -> Bool {
 }
 
 // Whether the source was in this helping and no longer is, and the modifier that's named removes a
-// food on its route.
+// food on its route. Only if the food is still there may it be one that skips the equipment.
 pub spec fn is_lost(kitchen: Kitchen, order: Order, helping: Helping, loss: Loss) -> Bool {
   is_in(kitchen, Helping { food: helping.food, removed: [] }, loss.source)
     and not is_in(kitchen, helping, loss.source)
     and any modifier in order.modifiers {
       modifier.label == loss.label
-        and modifier.removes is some(food)
-        and loss.source.route.has(food)
+        and if plate.remains(kitchen, helping.food, helping.removed, loss.source.route) {
+          modifier.skips is some(equipment) and loss.source.equipment == equipment
+        } else {
+          modifier.removes is some(food) and loss.source.route.has(food)
+        }
     }
 }
 
@@ -57,7 +61,7 @@ fn losses_in(kitchen: Kitchen, order: Order, helping: Helping) -> List<Loss> {
     }
   }
 
-  if helping.removed.is_empty() { return [] }
+  if helping.removed.is_empty() and helping.skipped.is_empty() { return [] }
   whole = sources_in(kitchen, [Helping { food: helping.food, removed: [] }])
   var found = List<Loss>()
   for at, source in whole {
@@ -132,9 +136,19 @@ fn loss_of(kitchen: Kitchen, order: Order, helping: Helping, source: Source) -> 
   }
 
   proof remains_if_uncut(kitchen, helping.food, helping.removed, source.route)
-  food = try first_taken_off(kitchen, source.route, helping.removed)
-  modifier = order.modifiers.first_where(modifier => modifier.removes == food)
-    else panic("only a modifier removes a food")
+  if first_taken_off(kitchen, source.route, helping.removed) is some(food) {
+    modifier = order.modifiers.first_where(modifier => modifier.removes == food)
+      else panic("only a modifier removes a food")
+    return Loss { source, label: modifier.label }
+  }
+
+  equipment = try source.equipment
+  if not helping.skipped.has(equipment) or source.route.any(food => kitchen.is_premade(food)) {
+    return none
+  }
+
+  modifier = order.modifiers.first_where(modifier => modifier.skips == equipment)
+    else panic("only a modifier skips equipment")
   Loss { source, label: modifier.label }
 }
 

@@ -2,8 +2,14 @@
 // so has each portion that it's a part of, and so on up any route.
 part of holders
 
-spec fn Way.ends_at(self, kitchen: Kitchen, wanted: [Hazard], portion: Portion) -> Bool {
-  wanted.has(@hazard) and brings(kitchen, portion.food, @equipment, @hazard)
+spec fn Way.ends_at(
+  self,
+  kitchen: Kitchen,
+  skipped: [Text],
+  wanted: [Hazard],
+  portion: Portion,
+) -> Bool {
+  wanted.has(@hazard) and still_brings(kitchen, skipped, portion, @equipment, @hazard)
 }
 
 // Whether each route and each step of a trail is really in the helping.
@@ -14,7 +20,7 @@ spec fn Trail.is_sound(self, kitchen: Kitchen, helping: Helping, wanted: [Hazard
     and every portion, way in @ways {
       match way.next {
         some(part) => is_kept_part(kitchen, helping.removed, part, portion)
-        none => way.ends_at(kitchen, wanted, portion)
+        none => way.ends_at(kitchen, helping.skipped, wanted, portion)
       }
     }
 }
