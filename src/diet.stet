@@ -55,9 +55,14 @@ pub spec fn is_served(kitchen: Kitchen, order: Order, adder: Modifier?, route: [
     }
 }
 
-pub spec fn Diet.is_broken_by(self, kitchen: Kitchen, food: Text) -> Bool {
-  any source: Source {
-    hazards.brings(kitchen, food, source.equipment, source.hazard) and @rules_out(source.hazard)
+// Whether the food at the end of a route brings something that's ruled out, as the order cooks it.
+pub spec fn Diet.is_broken_by(self, kitchen: Kitchen, order: Order, route: [Text]) -> Bool {
+  route.size > 0 and any source: Source {
+    hazards.brings(kitchen, route[route.size - 1], source.equipment, source.hazard)
+      and @rules_out(source.hazard)
+      and not (source.equipment is some(shared)
+        and order.skips(shared)
+        and not plate.has_premade(kitchen, route))
   }
 }
 
@@ -71,8 +76,8 @@ pub spec fn is_refused(order: Order, adder: Modifier?, food: Text) -> Bool {
 pub spec fn Diet.is_clean(self, kitchen: Kitchen, order: Order, adder: Modifier?) -> Bool {
   every route: Route {
     if is_served(kitchen, order, adder, route) {
-      food = route[route.size - 1]
-      not @is_broken_by(kitchen, food) and not is_refused(order, adder, food)
+      not @is_broken_by(kitchen, order, route)
+        and not is_refused(order, adder, route[route.size - 1])
     }
   }
 }

@@ -972,3 +972,33 @@ test "a clean pan comes too late for a premade food, and for what's in one" with
       == ["    from fish and chips > tartar sauce (premade){below} > shared fryer"]
   })
 }
+
+test "avoid offers a clean pan" with scenarios {
+  stdout = """
+    fish and chips + grilled fish + clean pan: yes
+      new: egg, fish, milk
+    stir-fry + clean pan: yes
+      new: soy
+    steak: yes
+      new: milk
+    3 yes, 0 can't tell, 0 no
+
+    """
+  with_chip_shop(() => {
+    expect allergens("avoid shellfish gluten") == CommandResult { stdout }
+  })
+}
+
+test "a clean pan doesn't make the cod free of fish" with scenarios {
+  stdout = """
+    fish and chips + clean pan: no
+      has fish
+        from fish and chips > battered cod > cod
+    0 yes, 0 can't tell, 1 no
+
+    """
+  with_chip_shop(() => {
+    expect allergens("avoid fish --dish 'fish and chips' --with 'clean pan'")
+      == CommandResult { exit_code: 1, stdout }
+  })
+}

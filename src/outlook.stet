@@ -1,18 +1,25 @@
 // Tells the search when no further modifiers can make an order keep to a diet.
 //
-// It asks which foods would have to come off, and not which modifiers would be used, so several
+// It asks which changes would have to be made, and not which modifiers would be used, so several
 // choices for one food don't multiply the work. It may be too hopeful, but it's never too gloomy.
 import ./diet { Diet }
 import ./hazards
 import ./kitchen { Kitchen }
 import ./order { Order }
-import ./plate
+import ./plate { Portion }
 import ./terminal { Modifier }
 
 part proofs/outlook
 
-// At least one of these foods has to come off. If there are none, nothing can help.
-type Need = List<Text>
+// All that one modifier can do for a guest: take a food off, skip some equipment, or both at once.
+data Change { removes: Text?, skips: Text? }
+
+fn Change.of(modifier: Modifier) -> Change {
+  Change { removes: modifier.removes, skips: modifier.skips }
+}
+
+// At least one of these changes has to be made. If there are none, nothing can help.
+type Need = List<Change>
 
 type Outlook {
   kitchen: read Kitchen,
@@ -22,8 +29,8 @@ type Outlook {
   in_dish: Set<Text>,
 }
 
-// The further foods that are to come off, and the others that still could.
-data Plan { off: List<Text>, open: Set<Text> }
+// The further changes that are to be made, and the others that still could be.
+data Plan { made: List<Change>, open: Set<Change> }
 
 // Returns false only if the diet allows no order that puts up to `spare` offered modifiers on this.
 pub fn is_hopeful(
@@ -44,12 +51,12 @@ pub fn is_hopeful(
   if not diet.allows_modifiers(order) { return false }
   in_dish = Set.of(plate.what_is_left(kitchen, order.dish, []).map((portion, _) => portion.food))
   prove every food: Text { in_dish.has(food) == order.dish_has(kitchen, food) }
-  open = Set.of(offered.filter_map(modifier => modifier.removes))
+  open = Set.of(offered.map(Change.of))
   outlook = Outlook { kitchen, diet, order, offered, in_dish }
-  var failures = Map<Text, Int>()
-  plan = Plan { off: [], open }
+  var failures = Map<Change, Int>()
+  plan = Plan { made: [], open }
   prove every goal: Order {
-    still_to_come_off(order, [], goal).size <= goal.count_beyond(order)
+    still_to_make(order, [], goal).size <= goal.count_beyond(order)
   }
 
   prove every goal: Order {
@@ -63,8 +70,8 @@ pub fn is_hopeful(
   outlook.can_finish(plan, spare, edit failures)
 }
 
-// `failures` counts the times that taking each food off has led nowhere.
-fn Outlook.can_finish(self, take plan: Plan, spare: Size, edit failures: Map<Text, Int>) -> Bool {
+// `failures` counts the times that making each change has led nowhere.
+fn Outlook.can_finish(self, take plan: Plan, spare: Size, edit failures: Map<Change, Int>) -> Bool {
   claim every goal: Order {
     if @is_in_reach(old plan, spare, goal) { result }
   }
@@ -75,57 +82,57 @@ fn Outlook.can_finish(self, take plan: Plan, spare: Size, edit failures: Map<Tex
   // Any need would do. But if a hopeless one came last, it would be tried again for every way of
   // meeting the others.
   hardest = needs.min_by(need => ease(need, failures)) else return true
-  for at, food in hardest {
+  for at, change in hardest {
     invariant every goal: Order {
       if @is_in_reach(old plan, spare, goal) {
         @is_in_reach(plan, spare, goal)
-          and meets(still_to_come_off(@order, plan.off, goal), hardest[at..])
+          and meets(still_to_make(@order, plan.made, goal), hardest[at..])
       }
     }
 
     spec before = plan
 
-    // Every plan that takes this food off is tried here, so the later ones leave it on.
-    _ = plan.open.swap_remove(food)
-    next = Plan { off: copy plan.off + [food], open: copy plan.open }
+    // Every plan that makes this change is tried here, so the later ones do without it.
+    _ = plan.open.swap_remove(change)
+    next = Plan { made: copy plan.made + [change], open: copy plan.open }
     prove every goal: Order {
       if @is_in_reach(before, spare, goal) {
-        if still_to_come_off(@order, plan.off, goal).has(food) {
+        if still_to_make(@order, plan.made, goal).has(change) {
           @is_in_reach(next, spare - 1, goal)
         } else {
           @is_in_reach(plan, spare, goal)
         }
       }
     } by {
-      either_branch(self, before, spare, food, next, plan, goal)
+      either_branch(self, before, spare, change, next, plan, goal)
     }
 
     if @can_finish(next, spare - 1, edit failures) { return true }
-    failures.increment(food)
+    failures.increment(change)
   }
 
   false
 }
 
-fn ease(need: Need, failures: Map<Text, Int>) -> F64 {
-  F64(need.size) / F64(1 + need.sum(food => failures.get(food) else 0))
+fn ease(need: Need, failures: Map<Change, Int>) -> F64 {
+  F64(need.size) / F64(1 + need.sum(change => failures.get(change) else 0))
 }
 
-// A lower bound: needs that have no food in common take a modifier each.
+// A lower bound: needs that have no change in common take a modifier each.
 fn fewest_to_meet(needs: [Need]) -> Size {
-  claim every foods: List<Text> {
-    if every need in needs { meets(foods, need) } { result <= foods.size }
+  claim every changes: List<Change> {
+    if every need in needs { meets(changes, need) } { result <= changes.size }
   }
 
-  var counted = Set<Text>(), count = 0
+  var counted = Set<Change>(), count = 0
   for need in needs {
-    invariant every foods: List<Text> {
-      if every one in needs { meets(foods, one) } {
-        count <= foods.count(food => counted.has(food))
+    invariant every changes: List<Change> {
+      if every one in needs { meets(changes, one) } {
+        count <= changes.count(change => counted.has(change))
       }
     }
 
-    if need.any(food => counted.has(food)) { continue }
+    if need.any(change => counted.has(change)) { continue }
     counted.extend(need)
     count += 1
   }
@@ -136,33 +143,34 @@ fn fewest_to_meet(needs: [Need]) -> Size {
 fn Outlook.needs(self, plan: Plan) -> List<Need> {
   claim every goal: Order {
     if @leads_to(plan, goal) {
-      every need in result { meets(still_to_come_off(@order, plan.off, goal), need) }
+      every need in result { meets(still_to_make(@order, plan.made, goal), need) }
     }
   }
 
   @needs_in(plan, none)
     + @order.modifiers.flat_map(modifier => @needs_in(plan, modifier))
-    + plan.off.filter_map(food => @need_to_replace(plan, food))
+    + plan.made.filter_map(change => @need_to_replace(plan, change))
 }
 
-// If every modifier that removes a food adds something wrong, one of those has to be put right.
-fn Outlook.need_to_replace(self, plan: Plan, food: Text) -> Need? {
+// If every modifier that makes a change adds something wrong, one of those has to be put right.
+fn Outlook.need_to_replace(self, plan: Plan, change: Change) -> Need? {
   claim every goal: Order {
-    if @leads_to(plan, goal) and plan.off.has(food) and result is some(foods) {
-      meets(still_to_come_off(@order, plan.off, goal), foods)
+    if @leads_to(plan, goal) and plan.made.has(change) and result is some(changes) {
+      meets(still_to_make(@order, plan.made, goal), changes)
     }
   }
 
-  var need = List<Text>()
+  var need = List<Change>()
   for at, modifier in @offered {
     invariant every goal: Order {
-      if @leads_to(plan, goal)
-          and any done in @offered[..at] { goal.modifiers.has(done) and done.removes == food } {
-        meets(still_to_come_off(@order, plan.off, goal), need)
+      if @leads_to(plan, goal) and any done in @offered[..at] {
+        goal.modifiers.has(done) and Change.of(done) == change
+      } {
+        meets(still_to_make(@order, plan.made, goal), need)
       }
     }
 
-    if modifier.removes != food { continue }
+    if modifier.removes != change.removes or modifier.skips != change.skips { continue }
     needs = @needs_in(plan, modifier)
     need.extend(try needs.min_by(one => one.size))
   }
@@ -174,67 +182,59 @@ fn Outlook.need_to_replace(self, plan: Plan, food: Text) -> Need? {
 fn Outlook.needs_in(self, plan: Plan, adder: Modifier?) -> List<Need> {
   claim every goal: Order {
     if @leads_to(plan, goal) and @diet.is_clean(@kitchen, goal, adder) {
-      every need in result { meets(still_to_come_off(@order, plan.off, goal), need) }
+      every need in result { meets(still_to_make(@order, plan.made, goal), need) }
     }
   }
 
-  removed = @order.modifiers.filter_map(modifier => modifier.removes) + plan.off
-  var cut = removed.filter(food => @reaches(adder, food)), needs = List<Need>()
+  var assumed = @order.modifiers.map(Change.of) + plan.made, needs = List<Need>()
 
-  // Recipes can share a food, and a pass sees only one route to it. So cut those, and look again.
+  // Recipes can share a food, and a pass sees only one route to it. So meet those, and look again.
   loop {
-    invariant @covers_removals(plan, adder, cut)
+    invariant @covers(plan, assumed)
     invariant every goal: Order {
       if @leads_to(plan, goal) and @diet.is_clean(@kitchen, goal, adder) {
-        every need in needs { meets(still_to_come_off(@order, plan.off, goal), need) }
+        every need in needs { meets(still_to_make(@order, plan.made, goal), need) }
       }
     }
 
-    found = @needs_without(plan, adder, cut)
+    found = @needs_after(plan, adder, assumed)
     needs.extend(found)
     if found.all(need => need.is_empty()) { return needs }
-    for need in found { cut.extend(need) }
+    for need in found { assumed.extend(need) }
   }
 }
 
-// A need for the shortest route to each unwanted food that's left, once `cut` is taken off.
-fn Outlook.needs_without(self, plan: Plan, adder: Modifier?, cut: [Text]) -> List<Need> {
-  proved require @covers_removals(plan, adder, cut)
+// The needs on the shortest route to each food that's left, once the `assumed` changes are made.
+fn Outlook.needs_after(self, plan: Plan, adder: Modifier?, assumed: [Change]) -> List<Need> {
+  proved require @covers(plan, assumed)
   claim every goal: Order {
     if @leads_to(plan, goal) and @diet.is_clean(@kitchen, goal, adder) {
-      every need in result { meets(still_to_come_off(@order, plan.off, goal), need) }
+      every need in result { meets(still_to_make(@order, plan.made, goal), need) }
     }
   }
 
   top = (if adder is some(modifier) { modifier.adds } else { @order.dish }) else return []
+  cut = assumed.filter_map(change => change.removes).filter(food => @reaches(adder, food))
+  skipped = assumed.filter_map(change => change.skips)
   var needs = List<Need>()
   for portion, route in plate.what_is_left(@kitchen, top, cut) {
-    invariant every goal: Order {
-      if @leads_to(plan, goal) and @diet.is_clean(@kitchen, goal, adder) {
-        every one in needs { meets(still_to_come_off(@order, plan.off, goal), one) }
-      }
+    for equipment in @faults(plan, adder, skipped, portion) {
+      loose = loose_foods(@kitchen, route).filter(food => @reaches(adder, food))
+      needs.push(plan.cures(loose, equipment))
     }
-
-    if not @is_unwanted(plan, adder, portion.food) { continue }
-    proof diet.remains_unless_cut(@kitchen, top, cut, route)
-    prove every goal: Order {
-      if @leads_to(plan, goal) and @diet.is_clean(@kitchen, goal, adder) {
-        not diet.is_served(@kitchen, goal, adder, route)
-      }
-    }
-
-    loose = loose_foods(@kitchen, route)
-    need = loose.filter(food => plan.open.has(food) and @reaches(adder, food))
-    prove every goal: Order {
-      if @leads_to(plan, goal) and not diet.is_served(@kitchen, goal, adder, route) {
-        meets(still_to_come_off(@order, plan.off, goal), need)
-      }
-    }
-
-    needs.push(need)
   }
 
   needs
+}
+
+// The open changes that take off one of these foods, or that skip this equipment.
+fn Plan.cures(self, foods: [Text], equipment: Text?) -> Need {
+  @open
+    .filter(
+      change => (change.removes is some(food) and foods.has(food))
+        or (equipment is not none and change.skips == equipment)
+    )
+    .into_list()
 }
 
 // Whether a removal of this food applies to the helping, as in `Order.helpings`.
@@ -243,17 +243,33 @@ fn Outlook.reaches(self, adder: Modifier?, food: Text) -> Bool {
   not @in_dish.has(food) and modifier.removes != food
 }
 
-// Whether a food breaks the diet, or would get a CAN'T REMOVE line, if it's left in the helping.
-fn Outlook.is_unwanted(self, plan: Plan, adder: Modifier?, food: Text) -> Bool {
-  claim every goal: Order {
-    if result and @leads_to(plan, goal) {
-      @diet.is_broken_by(@kitchen, food) or diet.is_refused(goal, adder, food)
-    }
+// What's wrong with leaving a portion in the helping: each piece of equipment that would have to be
+// skipped, or none for a fault that a clean pan can't mend.
+fn Outlook.faults(
+  self,
+  plan: Plan,
+  adder: Modifier?,
+  skipped: [Text],
+  portion: Portion,
+) -> List<Text?> {
+  var faults = List<Text?>()
+  for source in hazards.sources_of(@kitchen, skipped, portion, []) {
+    if not @diet.rules_out(source.hazard) { continue }
+    if source.equipment is none or not portion.is_cooked_to_order(@kitchen) { return [none] }
+    faults.push_unique(source.equipment)
   }
 
-  hazards.sources_at(@kitchen, food, []).any(source => @diet.rules_out(source.hazard))
-    or @order.modifiers.any(modifier => modifier.removes == food and not is_own(modifier, adder))
-    or (plan.off.has(food)
+  if @is_refused(plan, adder, portion.food) { [none] } else { faults }
+}
+
+// Whether a food would get a CAN'T REMOVE line if it were left in the helping.
+fn Outlook.is_refused(self, plan: Plan, adder: Modifier?, food: Text) -> Bool {
+  claim every goal: Order {
+    if result and @leads_to(plan, goal) { diet.is_refused(goal, adder, food) }
+  }
+
+  @order.modifiers.any(modifier => modifier.removes == food and not is_own(modifier, adder))
+    or (plan.made.any(change => change.removes == food)
       and not @offered.any(modifier => modifier.removes == food and is_own(modifier, adder)))
 }
 

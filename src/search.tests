@@ -1,5 +1,5 @@
 import random
-import ./kitchen { Food }
+import ./kitchen { Equipment, Food }
 import ./samples { diner, extra, instead, no }
 
 // The labels on the best order for a guest who avoids one allergen.
@@ -33,6 +33,14 @@ test "the starting order's modifiers stay, come first and don't count" {
 test "a substitute can't bring back a food that the guest wants off" {
   start = Order { ..sandwich, modifiers: [no("lettuce")] }
   expect best("sesame", start, [instead("side salad", "sesame bun")]) is none
+}
+
+test "one modifier can both take a food off and skip equipment" {
+  pan = Modifier { label: "clean pan", skips: "fryer", changes_no_food: true }
+  both = Modifier { ..instead("grilled cod", "battered cod"), label: "no batter", skips: "fryer" }
+  start = Order { dish: "fish and chips" }
+  expect best("gluten", start, [pan, no("flour")]) == ["clean pan", "no flour"]
+  expect best("gluten", start, [pan, no("flour"), both], most: each(1, 4)) == ["no batter"]
 }
 
 const food_count = 16
@@ -69,6 +77,36 @@ test "the search finds what trying every choice does" (seed: u64) {
   var rng = random.new(seed)
   kitchen = random_kitchen(edit rng)
   offered = List.filled_by(18, number => random_modifier(edit rng, number))
+  expect_best_of_every_choice(edit rng, kitchen, offered)
+}
+
+test "it does with shared equipment and skips too" (seed: u64) {
+  var rng = random.new(seed)
+  var kitchen = random_kitchen(edit rng)
+
+  // The wok has no entry, so its information is missing.
+  names = ["fryer", "griddle", "oven", "wok"]
+  for name in names[..3] {
+    kitchen.equipment[name] = Equipment { allergens: if name == "oven" { [] } else { ["milk"] } }
+  }
+
+  for _, edit food in kitchen.foods {
+    if rng.below(3) == 0 {
+      food.equipment = List.filled_by(1 + rng.below(2), _ => "{names[rng.below(4)]}")
+    }
+  }
+
+  offered = List.filled_by(18, number => {
+    var modifier = random_modifier(edit rng, number)
+    if rng.below(2) == 0 { modifier.skips = names[rng.below(4)] }
+    modifier.changes_no_food = not modifier.is_described() and rng.below(4) > 0
+    modifier
+  })
+
+  expect_best_of_every_choice(edit rng, kitchen, offered)
+}
+
+fn expect_best_of_every_choice(edit rng: random.Rng, kitchen: Kitchen, offered: [Modifier]) {
   wanted = List.filled_by(rng.below(3), _ => offered[rng.below(offered.size)])
   start = Order { dish: "food 0", modifiers: wanted }
   diet = Diet { allergens: ["milk"], allows_doubt: rng.below(2) == 0 }

@@ -59,8 +59,7 @@ proof fn one_helping(
   }
 
   prove every route: Route {
-    if is_served(kitchen, order, adder, route)
-        and diet.is_broken_by(kitchen, route[route.size - 1]) {
+    if is_served(kitchen, order, adder, route) and diet.is_broken_by(kitchen, order, route) {
       any source: Source {
         hazards.is_in(kitchen, helping, Source { ..source, route })
           and diet.rules_out(source.hazard)
