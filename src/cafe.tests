@@ -26,7 +26,14 @@ pub table Equipment | allergens: List<Allergen> | is_known: Bool {
 // A food only has parts that come after it in `Food`, so that no recipe contains itself.
 pub data Entry { label: Label, is_premade: Bool, has_part: [Bool; 6], cooked_on: [Equipment?; 2] }
 
-pub data Change { removes: Food?, adds: Food?, minus: [Bool; 4], plus: Allergen?, lacks_mark: Bool }
+pub data Change {
+  removes: Food?,
+  adds: Food?,
+  skips: Equipment?,
+  minus: [Bool; 4],
+  plus: Allergen?,
+  lacks_mark: Bool,
+}
 
 pub data Cafe { entries: [Entry; 6], flags: [Bool; 4], changes: [Change; 4] }
 
@@ -107,6 +114,7 @@ data ModifierJson {
   label: Text,
   remove: Text?,
   add: Text?,
+  skip: Text?,
   changes_no_food: Bool,
   minus: List<Text>,
   plus: List<Text>,
@@ -128,6 +136,7 @@ pub fn Cafe.menu_file(self) -> Text {
       label: "change {code.name}",
       remove: change.removes.map(food => "{food.name}"),
       add: change.adds.map(food => "{food.name}"),
+      skip: change.skips.map(equipment => "{equipment.name}"),
       changes_no_food: change.is_marked(),
       minus: flag_names(change.minus),
       plus: names(Allergen.all.filter(flag => change.sets() == flag)),

@@ -2,7 +2,7 @@
 // notes, and shares no code with the program: it unfolds every route, and works out the old flags
 // for itself.
 import server/scenarios { CommandResult }
-import ./cafe { Allergen, Cafe, Code, Food }
+import ./cafe { Allergen, Cafe, Code, Equipment, Food }
 
 type Route = List<Food>
 
@@ -43,7 +43,7 @@ fn contains(cafe: Cafe, top: Food, food: Food) -> Bool {
 }
 
 // Where a route's last food gets an allergen from, or with none, where its information is missing.
-fn places(cafe: Cafe, route: Route, allergen: Allergen?) -> List<Text> {
+fn places(cafe: Cafe, skipped: [Equipment], route: Route, allergen: Allergen?) -> List<Text> {
   food = end_of(route)
   label = cafe.entry(food).label
   path = route
@@ -58,6 +58,7 @@ fn places(cafe: Cafe, route: Route, allergen: Allergen?) -> List<Text> {
   }
 
   for equipment in cafe.equipment(food) {
+    if skipped.has(equipment) and not route.any(step => cafe.is_premade(step)) { continue }
     if (if allergen is some(one) { equipment.allergens.has(one) } else { not equipment.is_known }) {
       found.push("{path} > shared {equipment.name}")
     }
@@ -85,6 +86,8 @@ fn Ticket.servings(self) -> List<Serving> {
   servings
 }
 
+fn Ticket.skipped(self) -> List<Equipment> { @codes.filter_map(code => @cafe.change(code).skips) }
+
 fn once_each(lines: [Text]) -> List<Text> {
   var kept = List<Text>()
   for line in lines { kept.push_unique(line) }
@@ -94,17 +97,28 @@ fn once_each(lines: [Text]) -> List<Text> {
 // A route in one of the servings, and how its line ends.
 data Find { serving: Int, route: Route, allergen: Allergen?, place: Text }
 
-fn finds(cafe: Cafe, serving: Int, route: Route, allergen: Allergen?) -> List<Find> {
-  places(cafe, route, allergen).map(place => Find { serving, route, allergen, place })
+fn finds(
+  cafe: Cafe,
+  skipped: [Equipment],
+  serving: Int,
+  route: Route,
+  allergen: Allergen?,
+) -> List<Find> {
+  places(cafe, skipped, route, allergen).map(place => Find { serving, route, allergen, place })
 }
 
 // Each source's shortest route, and then a shortest one through each recipe that isn't named yet.
-fn shown_finds(cafe: Cafe, servings: [Serving], allergens: [Allergen?]) -> List<Find> {
+fn shown_finds(
+  cafe: Cafe,
+  skipped: [Equipment],
+  servings: [Serving],
+  allergens: [Allergen?],
+) -> List<Find> {
   reached = servings.map(serving => shown_routes(cafe, serving.food, serving.removed))
   var shown = List<Find>()
   for allergen in allergens {
     for at, routes in reached {
-      for route in routes { shown.append(finds(cafe, at, route, allergen)) }
+      for route in routes { shown.append(finds(cafe, skipped, at, route, allergen)) }
     }
   }
 
@@ -112,7 +126,7 @@ fn shown_finds(cafe: Cafe, servings: [Serving], allergens: [Allergen?]) -> List<
   var candidates = List<(Find, Int)>()
   for at, serving in servings {
     for route in all_routes(cafe, [serving.food], serving.removed) {
-      for find in allergens.flat_map(allergen => finds(cafe, at, route, allergen)) {
+      for find in allergens.flat_map(allergen => finds(cafe, skipped, at, route, allergen)) {
         for depth in 0..route.size { candidates.push((find, depth)) }
       }
     }
@@ -139,7 +153,7 @@ fn turns_on(cafe: Cafe, reached: [Route], route: Route) -> List<Int> {
 }
 
 fn Ticket.places(self, allergen: Allergen?) -> List<Text> {
-  once_each(shown_finds(@cafe, @servings(), [allergen]).map(find => find.place))
+  once_each(shown_finds(@cafe, @skipped(), @servings(), [allergen]).map(find => find.place))
 }
 
 // Every route to an allergen, however long, either in what's left or before anything is taken off.
@@ -148,7 +162,7 @@ pub fn Ticket.every_place(self, allergen: Allergen?, is_whole: Bool) -> List<Tex
     .flat_map(
       serving => all_routes(@cafe, [serving.food], if is_whole { [] } else { serving.removed })
     )
-    .flat_map(route => places(@cafe, route, allergen))
+    .flat_map(route => places(@cafe, if is_whole { [] } else { @skipped() }, route, allergen))
 }
 
 // All that information is missing for.
@@ -199,11 +213,16 @@ fn Ticket.took_away_lines(self, allergens: [Allergen?]) -> List<Text> {
   servings = @servings()
   whole = servings.map(serving => Serving { ..serving, removed: [] })
   var lines = List<Text>()
-  for find in shown_finds(@cafe, whole, allergens) {
-    // Nothing that's left has the allergen, so the route was cut, at its first removed food.
+  for find in shown_finds(@cafe, [], whole, allergens) {
+    // Nothing that's left has the allergen, so the route was cut at its first removed food, or else
+    // its equipment was skipped.
     cut = find.route[1..].first_where(food => servings[find.serving].removed.has(food))
-      else panic("it's still there")
-    code = @codes.first_where(code => @cafe.change(code).removes == cut) else panic("no remover")
+    code = @codes.first_where(code => {
+      change = @cafe.change(code)
+      if cut is not none { return change.removes == cut }
+      change.skips is some(equipment) and find.place.ends_with("shared {equipment.name}")
+    }) else panic("it's still there")
+
     ending = if find.allergen is none { ", whose information is missing" } else { "" }
     lines.push("{quoted(code)} took away {find.place}{ending}")
   }
