@@ -227,14 +227,19 @@ fn Outlook.needs_after(self, plan: Plan, adder: Modifier?, assumed: [Change]) ->
   needs
 }
 
-// The open changes that take off one of these foods, or that skip this equipment.
+// The open changes that skip this equipment, or take off one of these foods. A skip mends every
+// route at once, so it's tried first: until it's ruled out, the other routes can't be counted.
 fn Plan.cures(self, foods: [Text], equipment: Text?) -> Need {
-  @open
-    .filter(
-      change => (change.removes is some(food) and foods.has(food))
-        or (equipment is not none and change.skips == equipment)
-    )
-    .into_list()
+  var skips = List<Change>(), removals = List<Change>()
+  for change in @open {
+    if equipment is not none and change.skips == equipment {
+      skips.push(change)
+    } else if change.removes is some(food) and foods.has(food) {
+      removals.push(change)
+    }
+  }
+
+  skips + removals
 }
 
 // Whether a removal of this food applies to the helping, as in `Order.helpings`.

@@ -34,8 +34,10 @@ pub fn best_order(
     }
   }
 
+  // An undescribed modifier may skip equipment, and the outlook would keep pinning its hopes on it.
+  usable = offered.filter(modifier => diet.allows_doubt or modifier.is_described())
   for spare in 0..most + 1 {
-    if first_order(kitchen, diet, start, offered, spare) is some(found) { return found }
+    if first_order(kitchen, diet, start, usable, spare) is some(found) { return found }
   }
 
   none
