@@ -79,6 +79,10 @@ fn Outlook.can_finish(self, take plan: Plan, spare: Size, edit failures: Map<Cha
   needs = @needs(plan).sorted_by(need => need.size)
   if fewest_to_meet(needs) > spare { return false }
 
+  // A change that does two things joins a food's need to a pan's, so count with the pans first too.
+  pans = needs.filter(takes_one_pan)
+  if not pans.is_empty() and fewest_to_meet(pans + needs) > spare { return false }
+
   // Any need would do. But if a hopeless one came last, it would be tried again for every way of
   // meeting the others.
   hardest = needs.min_by(need => ease(need, failures)) else return true
@@ -112,6 +116,10 @@ fn Outlook.can_finish(self, take plan: Plan, spare: Size, edit failures: Map<Cha
   }
 
   false
+}
+
+fn takes_one_pan(need: Need) -> Bool {
+  need.all(change => change.skips is not none and change.skips == need[0].skips)
 }
 
 fn ease(need: Need, failures: Map<Change, Int>) -> F64 {

@@ -157,3 +157,4 @@ Menu().skipping(9, 4, range(13)).on_fryers(3).expect("most of the skips are of n
 Menu().skipping(6, 5, range(5)).skipping(2, 5, range(5, 8)).on_fryers(8).expect("two cheeses for three fryers", "no")
 Menu().skipping(7, 4, range(1, 8)).skipping(1, 5, range(1, 8), fries).with_pan().expect("the last needs a pan", "no")
 Menu().skipping(8, 4, range(1, 12)).with_pan().on_fryers(5).expect("one fryer needs a pan of its own", "no")
+Menu().skipping(8, 4, range(9)).on_fryers(9).expect("nine fryers, with few ways to skip each", "no")
