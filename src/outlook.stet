@@ -226,9 +226,39 @@ fn Outlook.needs_after(self, plan: Plan, adder: Modifier?, assumed: [Change]) ->
   skipped = assumed.filter_map(change => change.skips)
   var needs = List<Need>()
   for portion, route in plate.what_is_left(@kitchen, top, cut) {
+    invariant every goal: Order {
+      if @leads_to(plan, goal) and @diet.is_clean(@kitchen, goal, adder) {
+        every one in needs { meets(still_to_make(@order, plan.made, goal), one) }
+      }
+    }
+
     for equipment in @faults(plan, adder, skipped, portion) {
+      invariant every goal: Order {
+        if @leads_to(plan, goal) and @diet.is_clean(@kitchen, goal, adder) {
+          every one in needs { meets(still_to_make(@order, plan.made, goal), one) }
+        }
+      }
+
       loose = loose_foods(@kitchen, route).filter(food => @reaches(adder, food))
-      needs.push(plan.cures(loose, equipment))
+      need = plan.cures(loose, equipment)
+      proof diet.remains_unless_cut(@kitchen, top, cut, route)
+      prove every change in assumed { not change.cures(loose, equipment) }
+      prove every goal: Order {
+        if @leads_to(plan, goal) and @diet.is_clean(@kitchen, goal, adder) {
+          not diet.is_served(@kitchen, goal, adder, route)
+            or (equipment is some(shared) and goal.skips(shared))
+        }
+      }
+
+      prove every goal: Order {
+        if @leads_to(plan, goal) and @diet.is_clean(@kitchen, goal, adder) {
+          meets(still_to_make(@order, plan.made, goal), need)
+        }
+      } by {
+        cure_is_still_to_make(self, plan, assumed, loose, equipment, need, goal)
+      }
+
+      needs.push(need)
     }
   }
 
@@ -238,6 +268,10 @@ fn Outlook.needs_after(self, plan: Plan, adder: Modifier?, assumed: [Change]) ->
 // The open changes that skip this equipment, or take off one of these foods. A skip mends every
 // route at once, so it's tried first: until it's ruled out, the other routes can't be counted.
 fn Plan.cures(self, foods: [Text], equipment: Text?) -> Need {
+  claim every change in @open {
+    if change.cures(foods, equipment) { result.has(change) }
+  }
+
   var skips = List<Change>(), removals = List<Change>()
   for change in @open {
     if equipment is not none and change.skips == equipment {
@@ -265,6 +299,20 @@ fn Outlook.faults(
   skipped: [Text],
   portion: Portion,
 ) -> List<Text?> {
+  claim every fault in result {
+    if fault is some(shared) { not skipped.has(shared) }
+  }
+
+  claim every goal: Order, route: plate.Route {
+    every fault in result {
+      if @leads_to(plan, goal) and ends_at(@kitchen, route, portion) {
+        @diet.is_broken_by(@kitchen, goal, route)
+          or diet.is_refused(goal, adder, portion.food)
+          or (fault is some(shared) and goal.skips(shared))
+      }
+    }
+  }
+
   var faults = List<Text?>()
   for source in hazards.sources_of(@kitchen, skipped, portion, []) {
     if not @diet.rules_out(source.hazard) { continue }

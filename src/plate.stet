@@ -82,10 +82,10 @@ pub fn Portion.parts(self, kitchen: Kitchen, removed: [Text]) -> List<Portion> {
 // Returns all that's left of `top`, itself included, each with a shortest route to it. A portion is
 // followed only once, since recipes that share parts can have exponentially many routes.
 pub fn what_is_left(kitchen: Kitchen, top: Text, removed: [Text]) -> Map<Portion, Route> {
-  // Whatever remains is found, by any route and at any depth.
+  // Whatever remains is found, by any route and at any depth, and as loose or sealed in.
   claim every route: Route {
     if remains(kitchen, top, removed, route) {
-      any portion, _ in result { portion.food == route[route.size - 1] }
+      any portion, _ in result { leads_to(kitchen, top, removed, route, portion) }
     }
   }
 
@@ -129,7 +129,7 @@ pub fn what_is_left(kitchen: Kitchen, top: Text, removed: [Text]) -> Map<Portion
   prove every portion, _ in found { has_parts(kitchen, removed, found, portion) }
   prove every route: Route {
     if remains(kitchen, top, removed, route) {
-      any portion, _ in found { portion.food == route[route.size - 1] }
+      any portion, _ in found { leads_to(kitchen, top, removed, route, portion) }
     }
   } by {
     every_route_is_found(kitchen, top, removed, found, route)

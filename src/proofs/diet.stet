@@ -18,9 +18,11 @@ pub spec fn is_helping_of(
   adder: Modifier?,
   helping: Helping,
 ) -> Bool {
-  top_food(order, adder) == helping.food and every food: Text {
-    helping.removed.has(food) == (order.removes(food) and reaches(kitchen, order, adder, food))
-  }
+  top_food(order, adder) == helping.food
+    and (every shared: Text { helping.skipped.has(shared) == order.skips(shared) })
+    and every food: Text {
+      helping.removed.has(food) == (order.removes(food) and reaches(kitchen, order, adder, food))
+    }
 }
 
 spec fn Diet.allows_helping(

@@ -42,6 +42,15 @@ spec fn meets(changes: [Change], need: [Change]) -> Bool {
   any change in need { changes.has(change) }
 }
 
+spec fn Change.cures(self, foods: [Text], equipment: Text?) -> Bool {
+  (@removes is some(food) and foods.has(food)) or (equipment is not none and @skips == equipment)
+}
+
+spec fn ends_at(kitchen: Kitchen, route: [Text], portion: Portion) -> Bool {
+  route.last() == portion.food
+    and plate.has_premade(kitchen, route) != portion.is_cooked_to_order(kitchen)
+}
+
 spec fn Outlook.covers(self, plan: Plan, assumed: [Change]) -> Bool {
   every change: Change {
     if makes(@order, change) or plan.made.has(change) { assumed.has(change) }
@@ -85,4 +94,30 @@ proof fn either_branch(
   }
 
   one_fewer(further_changes(outlook.order, goal.modifiers), plan.made, taken.made, change)
+}
+
+// If the goal has a cure that isn't assumed, it's one of the open changes.
+proof fn cure_is_still_to_make(
+  outlook: Outlook,
+  plan: Plan,
+  assumed: [Change],
+  foods: [Text],
+  equipment: Text?,
+  need: [Change],
+  goal: Order,
+) {
+  require outlook.leads_to(plan, goal), outlook.covers(plan, assumed)
+  require every change in assumed { not change.cures(foods, equipment) }
+  require any modifier in goal.modifiers { Change.of(modifier).cures(foods, equipment) }
+  require every change in plan.open {
+    if change.cures(foods, equipment) { need.has(change) }
+  }
+
+  claim meets(still_to_make(outlook.order, plan.made, goal), need)
+
+  prove every modifier in goal.modifiers {
+    if Change.of(modifier).cures(foods, equipment) {
+      still_to_make(outlook.order, plan.made, goal).has(Change.of(modifier))
+    }
+  }
 }
