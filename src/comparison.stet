@@ -2,6 +2,7 @@
 import ./hazards { Hazard, Source, has_hazard, sources_in }
 import ./kitchen { Kitchen }
 import ./order { Helping, Order }
+import ./plate
 
 part proofs/comparison
 
@@ -186,6 +187,48 @@ pub proof fn sequence_is_ignored(
   hazard_is_in_both(kitchen, other.order, one.order, :missing_information)
   hazard_is_in_both(kitchen, one.order, other.order, :allergen(allergen))
   hazard_is_in_both(kitchen, other.order, one.order, :allergen(allergen))
+}
+
+// Whether each removal, addition and substitution in one order is in the other, whatever they skip.
+pub spec fn changes_food_as(one: Order, other: Order) -> Bool {
+  one.dish == other.dish and every modifier in one.modifiers {
+    (modifier.removes is none and modifier.adds is none) or any twin in other.modifiers {
+      twin.removes == modifier.removes and twin.adds == modifier.adds
+    }
+  }
+}
+
+// Putting skips on an order, or taking them off, changes nothing but the equipment that they name.
+pub proof fn skips_spare_nothing_else(kitchen: Kitchen, one: Comparison, other: Comparison) {
+  require one == Comparison.of(kitchen, one.order, one.history)
+  require other == Comparison.of(kitchen, other.order, other.history)
+  require changes_food_as(one.order, other.order), changes_food_as(other.order, one.order)
+
+  // No food leaves the plate.
+  claim every route: plate.Route {
+    every helping in one.helpings {
+      if plate.remains(kitchen, helping.food, helping.removed, route) {
+        any twin in other.helpings { plate.remains(kitchen, twin.food, twin.removed, route) }
+      }
+    }
+  }
+
+  // Nor does what a food carries itself, gets from other equipment, or got when it was premade.
+  claim every source in one.sources {
+    is_named = source.equipment is some(shared) and other.order.skips(shared)
+    if not is_named or plate.has_premade(kitchen, source.route) {
+      source.route.last() is some(food)
+        and hazards.has_carrier(other.sources, food, source.equipment, source.hazard)
+    }
+  }
+
+  food_is_in_both(kitchen, one.order, other.order)
+  prove every source in one.sources {
+    is_named = source.equipment is some(shared) and other.order.skips(shared)
+    if not is_named or plate.has_premade(kitchen, source.route) {
+      any twin in other.helpings { hazards.is_in(kitchen, twin, source) }
+    }
+  }
 }
 
 // Every allergen that either routine mentions for this order or its plain dish, sorted.

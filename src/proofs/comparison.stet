@@ -2,8 +2,6 @@
 // other, with the same foods taken off, and so with the same routes left.
 part of comparison
 
-import ../plate
-
 spec fn is_twin(one: order.Helping, other: order.Helping) -> Bool {
   one.food == other.food and every food: Text { one.removed.has(food) == other.removed.has(food) }
 }
@@ -51,5 +49,44 @@ proof fn hazard_is_in_both(kitchen: Kitchen, one: Order, other: Order, hazard: H
     }
   } by {
     remains_in_twin(kitchen, helping, twin, source.route)
+  }
+}
+
+// Skips play no part in what's taken off, so orders that differ only in those have twins too.
+proof fn food_is_in_both(kitchen: Kitchen, one: Order, other: Order) {
+  require changes_food_as(one, other), changes_food_as(other, one)
+  require one.helpings(kitchen) returns _, other.helpings(kitchen) returns _
+  claim every route: plate.Route {
+    every helping in one.helpings(kitchen) {
+      if plate.remains(kitchen, helping.food, helping.removed, route) {
+        any twin in other.helpings(kitchen) {
+          plate.remains(kitchen, twin.food, twin.removed, route)
+        }
+      }
+    }
+  }
+
+  ones = one.helpings(kitchen)
+  others = other.helpings(kitchen)
+  prove every food: Text { one.removes(food) == other.removes(food) }
+  prove is_twin(ones[0], others[0])
+  prove every helping in ones[1..] {
+    any twin in others[1..] { is_twin(helping, twin) }
+  }
+
+  prove every helping in ones {
+    any twin in others { is_twin(helping, twin) }
+  }
+
+  prove every route: plate.Route {
+    every helping in ones {
+      every twin in others {
+        if is_twin(helping, twin) and plate.remains(kitchen, helping.food, helping.removed, route) {
+          plate.remains(kitchen, twin.food, twin.removed, route)
+        }
+      }
+    }
+  } by {
+    remains_in_twin(kitchen, helping, twin, route)
   }
 }
