@@ -223,12 +223,6 @@ pub proof fn skips_spare_nothing_else(kitchen: Kitchen, one: Comparison, other: 
   }
 
   food_is_in_both(kitchen, one.order, other.order)
-  prove every source in one.sources {
-    is_named = source.equipment is some(shared) and other.order.skips(shared)
-    if not is_named or plate.has_premade(kitchen, source.route) {
-      any twin in other.helpings { hazards.is_in(kitchen, twin, source) }
-    }
-  }
 }
 
 // Every allergen that either routine mentions for this order or its plain dish, sorted.

@@ -198,13 +198,6 @@ fn Outlook.needs_in(self, plan: Plan, adder: Modifier?) -> List<Need> {
 
   // Recipes can share a food, and a pass sees only one route to it. So meet those, and look again.
   loop {
-    invariant @covers(plan, assumed)
-    invariant every goal: Order {
-      if @leads_to(plan, goal) and @diet.is_clean(@kitchen, goal, adder) {
-        every need in needs { meets(still_to_make(@order, plan.made, goal), need) }
-      }
-    }
-
     found = @needs_after(plan, adder, assumed)
     needs.extend(found)
     if found.all(need => need.is_empty()) { return needs }

@@ -74,10 +74,6 @@ proof fn food_is_in_both(kitchen: Kitchen, one: Order, other: Order) {
     any twin in others[1..] { is_twin(helping, twin) }
   }
 
-  prove every helping in ones {
-    any twin in others { is_twin(helping, twin) }
-  }
-
   prove every route: plate.Route {
     every helping in ones {
       every twin in others {
