@@ -70,13 +70,27 @@ though the fields of a modifier that no dish offers aren't looked at.
 
 | Entry in | Fields |
 |-|-|
-| `modifiers` | `label` and `aliases`; the food to `remove`, to `add`, or both, or else `changes_no_food`; and the old flags to clear (`minus`) and to set (`plus`) |
+| `modifiers` | `label` and `aliases`; the food to `remove`, to `add`, or both, or else `changes_no_food`; the equipment to `skip`; and the old flags to clear (`minus`) and to set (`plus`) |
 | `dishes` | its old `flags`, the codes of its `modifiers`, and `overrides` of their fields for this dish |
 
 A modifier that has neither `remove` nor `add`, after the dish's overrides, is missing information,
 and makes any order that has it incomplete. Mark a harmless one, such as "well done", with
 `"changes_no_food": true`. The menu is refused if that's true along with `remove` or `add`, or if
 it's anything but true or false.
+
+**A `skip` has the cook use a clean pan** in place of one piece of equipment, for the dish and for
+all that's added to it. The pan passes on no allergen, and no missing information.
+
+    "PAN": {"label": "clean pan", "skip": "fryer", "changes_no_food": true}
+
+- The name has to match exactly. If nothing in the order uses that equipment, nothing changes.
+- It can go with any other field, and doesn't change the old flags. It names no food, so without
+  `remove` or `add` it still needs `changes_no_food`.
+- A warning that it lifts gets a line such as
+  `"clean pan" took away fish and chips > fries > shared fryer`.
+- **It doesn't reach a premade food, or anything inside one.** Those were cooked before the order,
+  so their equipment still counts. If a premade food is fried to order, put the fryer on a
+  made-to-order recipe that has that food as its part.
 
 **The kitchen** declares its `allergens`. A dish's recipe is the food that has its name.
 
@@ -100,11 +114,14 @@ any kitchen and any number of modifiers, in every run that finishes.
 - The dish and every addition are served. Nothing comes off them unless a modifier removes it, and
   a removal reaches into an addition just when NOTES.md says that it does.
 - A food inside a premade recipe remains as long as that recipe does.
+- A `skip` takes no food off the plate. Nor does it take away what a food carries itself, what it
+  gets from other equipment, or what a premade food or its parts were cooked on.
 - A kitchen is only accepted if it declares every allergen that it or the menu's `flags` name.
 
 **The warnings**
 - An allergen is on the "new:" line as long as a remaining food at any depth carries it, or
-  equipment that one is cooked on does. The old flags can't take it away.
+  equipment that one is cooked on does. The old flags can't take it away. Equipment that the order
+  skips counts just for premade foods and what's inside them.
 - A result is incomplete exactly when information is missing for such a food or equipment, or a
   modifier names no food and isn't marked as changing none. Then that line ends with (INCOMPLETE),
   and no warning is called removed or dropped. Every other warning that the plain dish had or the
@@ -125,7 +142,8 @@ any kitchen and any number of modifiers, in every run that finishes.
   lines. The same goes for the "information is missing for" lines, and the "took away" lines name
   every recipe that held what's gone. Every route under an allergen is real, step by step.
 - An allergen of the plain dish that nothing carries any more has a "took away" line. Each of those
-  names a source that's gone, and a modifier that removes a food on its route.
+  names a source that's gone, and a modifier that removes a food on its route, or if the food is
+  still there, one that skips its equipment.
 - A warning that differs from the plain dish's has a line, even if the plain dish's was unconfirmed.
   If it was, and is now gone, the "took away" lines name what lacked information.
 - A removal gets a CAN'T REMOVE line if its food is still served, other than in the food that it
@@ -167,21 +185,24 @@ up to eight modifiers in an order. With the example tests, that's the only check
 - The wording and the sequence of the lines, and that the report has no others.
 - The first two lines, the "old flag" lines, the "finds no" lines, the reason that a CAN'T REMOVE
   line gives, and that every source that was taken away is listed, and not just one.
+- That of two modifiers that skip the same equipment, the one keyed in first is named.
+- That a menu with no `skip` gets the answers that it did before there was such a field.
 - That a source is shown by its shortest route, and once for each premade recipe that holds it.
   That any further line names a new recipe, by a shortest route through it.
 - Which dishes `compare` goes through, that it counts the orders that it works out, and that it
   prints their reports and the right counts.
 - For `avoid`: which of the kitchen's allergens a name stands for, which dishes it goes through, how
   ties are broken, whether a dish with no yes gets CAN'T TELL or no, the lines under an answer, and
-  the counts. The search is also compared with trying every choice, on 16 foods and 18 modifiers.
+  the counts. The search is also compared with trying every choice, on 16 foods and 18 modifiers,
+  with skips and without.
 
 Scripts in test/ check size: 46,600 orders take from 10 to 45 seconds, by the machine, and an order
 is no slower if its dish offers 300 modifiers. A recipe 1,000 levels deep takes under a second, but
 time and memory grow with the square of the depth, and so may the report's size. Each allergen
 that's shown takes one more pass over the recipes.
 
-`avoid --most 8` takes about half a second or less on each of test/avoid.py's menus, which have 100
-dishes with 40 modifiers each. Its speed isn't proved. It never gives up on a search, so a menu that
-was contrived against it could take far longer.
+`avoid --most 8` takes under a second on most of test/avoid.py's menus, and up to two on the
+hardest. They have 100 dishes with 40 modifiers each, with skips and without. Its speed isn't proved.
+It never gives up on a search, so a menu that was contrived against it could take far longer.
 
 Nothing can check that the kitchen file is true to the kitchen.
