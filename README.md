@@ -111,8 +111,9 @@ any kitchen and any number of modifiers, in every run that finishes.
 **The order**
 - The order that's worked out has the lookup's answer for the dish and for each modifier that was
   keyed in, with none left out. The old routine is asked about that same order.
-- The dish and every addition are served. Nothing comes off them unless a modifier removes it, and
-  a removal reaches into an addition just when NOTES.md says that it does.
+- The dish and every addition are served. Nothing comes off them unless a modifier removes it.
+- A removal reaches into an addition just when the dish doesn't have that food, and the addition
+  isn't the substitute for it.
 - A food inside a premade recipe remains as long as that recipe does.
 - A `skip` takes no food off the plate. Nor does it take away what a food carries itself, what it
   gets from other equipment, or what a premade food or its parts were cooked on.
@@ -128,22 +129,21 @@ any kitchen and any number of modifiers, in every run that finishes.
   old routine ever raised stays on it, with a question mark.
 - The line names no other allergen.
 - A warning is called wrongly removed exactly when it's carried, and the old routine had it for the
-  plain dish or after an earlier modifier, but not at the end. Both commands' reports have a line
-  for it.
+  plain dish or after an earlier modifier, but not at the end. The report has a line for it.
 - The sequence of the modifiers doesn't change the warnings, provided that the old routine raises
   the same flags at some point in either sequence. That it does is only tested.
 
-**The reasons**
+**The reasons that `order` and `compare` give**
 - Each food or piece of equipment that carries a warning has a "from" line. Each that lacks
   information has a line too, as has each such modifier. `compare` leaves out only the warnings that
   are kept unchanged. Every "from" line under an allergen names a source that's on the plate, and
   carries it.
 - Every recipe that's left and holds a source, at any depth, is on one of that allergen's "from"
-  lines. The same goes for the "information is missing for" lines, and the "took away" lines name
-  every recipe that held what's gone. Every route under an allergen is real, step by step.
+  lines. The same goes for the "information is missing for" lines. Every route under an allergen is
+  real, step by step.
 - An allergen of the plain dish that nothing carries any more has a "took away" line. Each of those
   names a source that's gone, and a modifier that removes a food on its route, or if the food is
-  still there, one that skips its equipment.
+  still there, one that skips its equipment. Together they name every recipe that held it.
 - A warning that differs from the plain dish's has a line, even if the plain dish's was unconfirmed.
   If it was, and is now gone, the "took away" lines name what lacked information.
 - A removal gets a CAN'T REMOVE line if its food is still served, other than in the food that it
@@ -153,17 +153,18 @@ any kitchen and any number of modifiers, in every run that finishes.
 **What a guest can have**
 - An order that gets a yes is complete, has no CAN'T REMOVE line, and warns of none of the allergens
   that the guest's were matched to. The matching is only tested.
-- If any order within `--most` is like that, with the dish's modifiers in any sequence, the dish gets
-  a yes. The order that's offered begins with the starting order, and no such order is shorter.
+- If adding up to `--most` of the dish's modifiers can give such an order, the dish gets a yes. The
+  order that's then offered keeps the `--with` modifiers, and adds as few as possible. That the dish
+  gets no yes otherwise is only tested.
 
 **The output and the exit codes**
-- `order` prints that report. It then exits with 1 if the result is incomplete or has a CAN'T REMOVE
-  line, and otherwise with 0.
+- `order` prints all those warnings and reasons. It then exits with 1 if the result is incomplete or
+  has a CAN'T REMOVE line, and otherwise with 0.
 - For a dish that it compares, `compare` works out the plain order, each modifier, and each pair in
-  both sequences. `--differences` never skips the report on a counted order that's incomplete, or
-  lacks an old flag for something that's carried.
-- Once it has printed its counts, `compare` exits with 1 just if an order that it counted is
-  incomplete, or lacks an old flag for something that's carried.
+  both sequences.
+- If an order that `compare` counts is incomplete, or has an allergen that the old routine doesn't
+  warn of, its report is drawn up even with `--differences`, and the exit code is 1. If there's no
+  such order, it's 0. Counting the orders and printing their reports are only tested.
 - `avoid` prints each answer that it works out, after its order's title. It then exits with 0 just
   if one of them is a yes.
 
@@ -203,6 +204,7 @@ that's shown takes one more pass over the recipes.
 
 `avoid --most 8` takes under a second on most of test/avoid.py's menus, and up to two on the
 hardest. They have 100 dishes with 40 modifiers each, with skips and without. Its speed isn't proved.
-It never gives up on a search, so a menu that was contrived against it could take far longer.
+It never gives up on a search, and a menu of that size can take minutes if many substitutes each need
+many things left off. REVIEWS.md has one.
 
 Nothing can check that the kitchen file is true to the kitchen.
