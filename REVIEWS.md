@@ -73,3 +73,71 @@ I saw each of these. They follow the written rules, but could hurt a guest. The 
   characters. Files that were cut short, doubled, linked or piped, a menu given as the kitchen, and a
   full disk.
 - Blank, misspelled and repeated skips, labels with commas or dashes, and the edges of `--most`.
+
+## 2027-01-08, at c55265e
+I looked where the review above didn't: at `compare`, at names that look alike, at foods that are
+added and then changed, and at the Python's process. I found one wrong answer, which takes an odd
+kitchen file. The speed bug above is still open.
+
+### Bug: `avoid milk` says yes to a dish with milk, if the kitchen has two names that look the same
+**Input.** In examples/kitchen.json, give butter the allergen `"milk\u200b"`. That ends in a
+zero-width space, as a name pasted from a supplier's page may. The file is refused, with a message
+that reads as if `"milk"` isn't listed in `"allergens"`. So paste the same name into that list too.
+
+    tmp/main avoid milk --dish "chicken sandwich" --menu examples/menu.json --kitchen kitchen.json
+
+**The right answer** is `chicken sandwich + no cheese + no sauce: yes`, or else to refuse the kitchen.
+The sauce has butter, and a yes must warn of none of the guest's allergens (rule 9 in NOTES.md).
+Nobody can see that the two names differ. A second name such as `"Milk "`, or one that ends in a
+no-break space, is rightly taken for milk.
+
+**The program** exited with 0, and printed what reads as:
+
+    chicken sandwich + no cheese: yes
+      new: egg, gluten, milk, mustard, sesame
+
+`order` then says both `milk: removed` and `milk: MISSED by the old routine`. `avoid` also says yes
+if the second name has a soft hyphen or U+FEFF, or if "céleri" is declared both with a one-character
+é and with a combining accent. Both names have to be declared, so it will be rare.
+
+### For the owner to decide
+I saw each of these. They follow the written rules, but could hurt a guest. The riskiest is first.
+1. **"dairy" can get a yes because the kitchen calls it milk.** If the old menu's flag is "dairy", the
+   kitchen is refused until it lists that too. Once it does, no food carries dairy, so on the example
+   menu `avoid dairy` gives `chicken sandwich: yes`, cheddar and all. The line "the old terminal will
+   still warn of dairy" makes the true warning look stale, and `--with "no cheese"` loses even that,
+   though the butter stays. Should `avoid` say when nothing in the kitchen carries an allergen?
+2. **An added food's warning can go with no line at all.** Add toast and mash to a steak, and `order`
+   shows milk from the butter in each. Key in "dry toast" too, which removes butter, and it prints
+   only `old: none` and `new: none`. Nothing tells the cook to leave the mash unbuttered, as it would
+   if the mash came with the dish. Likewise "add fries" with "pan-fried cod", which skips the fryer,
+   loses shellfish and never mentions that the fries need the pan.
+3. **An incomplete order can lose an added food's warning.** Take a satay of peanuts and an unknown
+   sauce, added by a modifier with no `plus`. It gives `peanut (INCOMPLETE)`. With "no peanuts" it's
+   `not known (INCOMPLETE)`, and there's no `peanut?`, as there would be if the satay were the dish.
+4. **A dish that's named after an ingredient takes that as its recipe.** If the menu says "salmon",
+   flagged fish and milk, and the kitchen calls the buttered dish "salmon plate", the bare fish is
+   used. The result is complete, milk is "dropped", `avoid milk` says yes, and `compare` exits with 0.
+5. **"Finds no" is said of a sauce whose parts aren't listed.** With
+   `"garlic sauce": {"allergens": ["milk"], "premade": true}`, `order` says `"no garlic" finds no garlic
+   to remove` and exits with 0. `avoid fish` with `--with "no garlic"` gives a yes, without that line.
+6. **A removal can't reach a substitute if the food that it replaced had the same ingredient.** Swap
+   buttered toast for buttered gluten-free toast, made to order, and "no butter" gets CAN'T REMOVE,
+   though it can mean nothing else. So `avoid milk gluten` says no to a plate that the cook could make.
+
+### What else I tried, with no bug found
+- `compare` against a model of my own, on 4,000 random menus and 76,204 orders. They had dishes inside
+  dishes, repeated parts, overrides, skips, repeated dish names and `--differences`. It agreed on the
+  orders listed, the old flags, the warnings, the verdicts, the counts and the exit code. The routes to
+  each allergen were real, and named every recipe that holds it.
+- `avoid --most 8` on 1,000 menus of 100 dishes, where up to eight foods draw on a pool of substitutes
+  with up to three toppings each. Half took under 0.2 seconds, and the slowest took 2.2.
+- Size. `compare` on 100 dishes with 40 modifiers and nested sauces took about two minutes, for 97,318
+  orders and 177 MB. On a 21 MB menu of 5,000 dishes, `order` took 5 seconds and `avoid` took 18.
+- Emptying both files during a run, eight runs at once, and pausing the Python's launcher for 35
+  seconds all left the output the same. Killing the launcher stops `compare` with a message, no counts
+  and exit code 101.
+- Running through a link, without main.foreign, with closed streams, with no environment, and with a
+  stray json.py in the folder and on PYTHONPATH.
+- Empty, misplaced and repeated arguments (the last `--dish` or `--most` wins), and line separators
+  and direction marks in a food's name.
