@@ -1002,3 +1002,54 @@ test "a clean pan doesn't make the cod free of fish" with scenarios {
       == CommandResult { exit_code: 1, stdout }
   })
 }
+
+const deli_menu = """
+  \{
+    "flags": ["dairy", "gluten", "lupin"],
+    "modifiers": \{
+      "NOCHZ": \{"label": "no cheese", "remove": "cheddar", "minus": ["dairy"]},
+      "NOSAU": \{"label": "no sauce", "remove": "garlic sauce"}
+    },
+    "dishes": \{"sandwich": \{"flags": ["dairy", "gluten"], "modifiers": ["NOCHZ", "NOSAU"]}}
+  }
+  """
+
+const deli_kitchen = """
+  \{
+    "allergens": ["dairy", "gluten", "lupin", "milk"],
+    "foods": \{
+      "sandwich": \{"premade": false, "parts": ["bun", "cheddar", "garlic sauce"]},
+      "garlic sauce": \{"premade": true, "parts": ["butter", "garlic"]},
+      "bun": \{"allergens": ["gluten"]},
+      "cheddar": \{"allergens": ["milk"]},
+      "butter": \{"allergens": ["milk"]},
+      "garlic": \{"allergens": []}
+    }
+  }
+  """
+
+fn with_deli(scene: fn()) {
+  files: List<(Str, [u8])> = [("menu", deli_menu), ("kitchen", deli_kitchen)]
+  scenarios.run(main, autostart: false, files: files, scene)
+}
+
+test "avoid gives no answer for dairy if the recipes say milk" with scenarios {
+  with_deli(() => {
+    expect allergens(each("avoid dairy", "avoid gluten ' DAIRY' --dish sandwich --with NOCHZ"))
+      == refused(`the menu warns of "dairy", but nothing in the kitchen carries it`)
+  })
+}
+
+test "other allergens and other commands are still answered then" with scenarios {
+  stdout = """
+    sandwich + no cheese + no sauce: yes
+      new: gluten
+    1 yes, 0 can't tell, 0 no
+
+    """
+  with_deli(() => {
+    expect allergens("avoid milk lupin") == CommandResult { stdout }
+    expect allergens("order sandwich").stdout.lines()[2] == "  new: gluten, milk"
+    expect allergens("compare").stdout.contains("4 orders compared")
+  })
+}
