@@ -2,7 +2,8 @@
 // nested, removed and added back.
 import json { Json }
 
-pub type Allergen = egg | fish | milk | soy
+// No equipment has sesame, so some cafes list it on nothing.
+pub type Allergen = egg | fish | milk | sesame | soy
 pub type Food = burger | salad | sauce | patty | bun | butter
 
 pub table Label | allergens: List<Allergen> {
@@ -10,6 +11,7 @@ pub table Label | allergens: List<Allergen> {
   egg           | [:egg]
   milk          | [:milk]
   soy           | [:soy]
+  sesame        | [:sesame]
   milk_and_egg  | [:milk, :egg]
   blank         | []
   partly_known  | [:soy]
@@ -30,12 +32,12 @@ pub data Change {
   removes: Food?,
   adds: Food?,
   skips: Equipment?,
-  minus: [Bool; 4],
+  minus: [Bool; 5],
   plus: Allergen?,
   lacks_mark: Bool,
 }
 
-pub data Cafe { entries: [Entry; 6], flags: [Bool; 4], changes: [Change; 4] }
+pub data Cafe { entries: [Entry; 6], flags: [Bool; 5], changes: [Change; 4] }
 
 pub type Code = a | b | c | d
 

@@ -25,6 +25,12 @@ pub spec fn equipment_carries(kitchen: Kitchen, name: Text, hazard: Hazard) -> B
   }
 }
 
+pub spec fn anything_carries(kitchen: Kitchen, hazard: Hazard) -> Bool {
+  any name: Text {
+    food_carries(kitchen, name, hazard) or equipment_carries(kitchen, name, hazard)
+  }
+}
+
 // Whether a food brings a hazard by itself, if `equipment` is none, or else by being cooked on
 // that.
 pub spec fn brings(kitchen: Kitchen, name: Text, equipment: Text?, hazard: Hazard) -> Bool {

@@ -9,12 +9,22 @@ import io
 import system
 import ./advice { Advice, Request }
 import ./comparison { Comparison }
+import ./hazards
 import ./kitchen { Kitchen }
 import ./removals
 import ./report
 import ./restaurant { Restaurant }
 import ./survey { Tally }
 import ./terminal { Dish, Menu }
+
+// A guest gets no answer for an allergen that the menu warns of and the kitchen lists on nothing.
+claim before advice.advise(restaurant, _, asked) {
+  last Menu.warnings returned warnings and every allergen in asked.allergens {
+    if warnings.has(allergen) {
+      hazards.anything_carries(restaurant.kitchen, :allergen(allergen))
+    }
+  }
+}
 
 // Works out a customized dish's allergens from its recipes, beside the old terminal's answer.
 data Options {

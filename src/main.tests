@@ -2,7 +2,7 @@
 import json
 import server/scenarios { CommandResult, run_command }
 import ./cafe { Cafe, Code }
-import ./model { Ticket }
+import ./model { Ticket, refused }
 import ./samples
 
 fn with_diner(scene: fn()) {
@@ -17,10 +17,6 @@ fn with_diner(scene: fn()) {
 
 fn allergens(arguments: Str) -> CommandResult {
   run_command("{arguments} --menu menu --kitchen kitchen")
-}
-
-fn refused(message: Str) -> CommandResult {
-  CommandResult { exit_code: 2, stderr: "allergens: {message}\n" }
 }
 
 test "taking the cheese off leaves the milk in the sauce" with scenarios {
@@ -1051,5 +1047,63 @@ test "other allergens and other commands are still answered then" with scenarios
     expect allergens("avoid milk lupin") == CommandResult { stdout }
     expect allergens("order sandwich").stdout.lines()[2] == "  new: gluten, milk"
     expect allergens("compare").stdout.contains("4 orders compared")
+  })
+}
+
+// Where a menu may name an allergen. `plus` is the house modifier's, which a dish may override.
+data Mentions {
+  is_flagged: [Bool; 2],
+  has_plus: Bool,
+  is_offered: [Bool; 2],
+  overrides_plus: [Bool?; 2],
+}
+
+fn lupin_if(is_listed: Bool) -> Text {
+  if is_listed { `["lupin"]` } else { "[]" }
+}
+
+fn Mentions.dish(self, at: Int) -> Text {
+  var fields = "\"flags\": {lupin_if(@is_flagged[at])}"
+  if @is_offered[at] {
+    fields.add(`, "modifiers": ["BUN"]`)
+    if @overrides_plus[at] is some(has_plus) {
+      fields.add(`, "overrides": {"BUN": {"plus": ` + lupin_if(has_plus) + "}}")
+    }
+  }
+
+  "\{{fields}}"
+}
+
+test "avoid refuses just an allergen that some dish warns of and the kitchen lists on nothing" (
+  mentions: Mentions,
+) with scenarios {
+  (on_food, on_equipment) = each((false, false), (true, false), (false, true))
+  menu = """
+    \{
+      "flags": ["lupin"],
+      "modifiers": \{"BUN": \{"label": "bun", "add": "bun", "plus": {lupin_if(mentions.has_plus)}}},
+      "dishes": \{"rice": {mentions.dish(0)}, "soup": {mentions.dish(1)}}
+    }
+    """
+  kitchen = """
+    \{
+      "allergens": ["lupin"],
+      "foods": \{"rice": \{"allergens": []}, "flour": \{"allergens": {lupin_if(on_food)}}},
+      "equipment": \{"mixer": \{"allergens": {lupin_if(on_equipment)}}}
+    }
+    """
+  is_warned_of = [0, 1].any(at => {
+    mentions.is_flagged[at]
+      or (mentions.is_offered[at] and (mentions.overrides_plus[at] else mentions.has_plus))
+  })
+
+  scenarios.run(main, autostart: false, files: [("menu", menu), ("kitchen", kitchen)], () => {
+    for result in [allergens("avoid lupin"), allergens("avoid Lupin --dish rice")] {
+      if is_warned_of and not on_food and not on_equipment {
+        expect result == refused(`the menu warns of "lupin", but nothing in the kitchen carries it`)
+      } else {
+        expect result.exit_code == 0 and result.stdout.starts_with("rice: yes\n")
+      }
+    }
   })
 }

@@ -437,7 +437,23 @@ fn Ticket.advice(self, avoided: [Text], most: Int) -> List<Text> {
   lines
 }
 
+pub fn refused(message: Str) -> CommandResult {
+  CommandResult { exit_code: 2, stderr: "allergens: {message}\n" }
+}
+
+fn is_only_on_menu(cafe: Cafe, allergen: Allergen) -> Bool {
+  (cafe.flags[Int(allergen)] or Code.all.any(code => cafe.change(code).sets() == allergen))
+    and not Food.all.any(food => cafe.entry(food).label.allergens.has(allergen))
+    and not Equipment.all.any(equipment => equipment.allergens.has(allergen))
+}
+
 pub fn avoid(starts: [Ticket], avoided: [Text], most: Int) -> CommandResult {
+  for allergen in Allergen.all {
+    if avoided.has(allergen.name) and is_only_on_menu(starts[0].cafe, allergen) {
+      return refused("the menu warns of \"{allergen.name}\", but nothing in the kitchen carries it")
+    }
+  }
+
   lines = starts.flat_map(start => start.advice(avoided, most))
   counts = [": yes", ": CAN'T TELL", ": no"].map(end => lines.count(line => line.ends_with(end)))
   CommandResult {

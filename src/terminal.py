@@ -45,6 +45,14 @@ class Menu:
     def flag_names(self) -> list[str]:
         return self._menu.flag_names
 
+    def warnings(self) -> list[str]:
+        raised = set()
+        for dish in self._menu.dishes.values():
+            raised.update(self._menu.allergen_flags(dish, []))
+            for modifier in dish.modifiers:
+                raised.update(self._menu.allergen_flags(dish, [modifier]))
+        return sorted(raised)
+
     def dishes(self) -> list[Dish]:
         return [to_dish(dish) for dish in self._menu.dishes.values()]
 

@@ -25,6 +25,10 @@ pub foreign type Menu
 pub port OrderTerminal {
   Menu.parse(json: Str) -> Menu fails MenuError
   Menu.flag_names(self) readonly -> List<Text>
+
+  // The flags that some dish has, or that a modifier sets as some dish offers it.
+  Menu.warnings(self) readonly -> List<Text>
+
   Menu.dishes(self) readonly -> List<Dish>
   Menu.dish(self, keyed: Str) readonly -> Dish fails MenuError
   Menu.dish_name(self, keyed: Str) readonly -> Text fails MenuError
