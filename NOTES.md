@@ -13,9 +13,10 @@
 7. When I'm shown where an allergen comes from, every recipe in my order that holds it is named, and every route that I'm shown is real.
 8. An order is never called complete if one of its modifiers names no food and isn't marked as changing none.
 9. If I key in an order that got a yes, `order` calls it complete, has no CAN'T REMOVE line, and warns of none of my allergens.
-10. If any order within the limit suits me, the dish gets a yes, and no order with fewer modifiers would have suited.
+10. Unless the run is refused, if any order within the limit suits me, the dish gets a yes, and no order with fewer modifiers would have suited.
 11. A menu with no `skip` gets the same answers as it did before there was such a field.
 12. A `skip` takes no food off my plate, and changes nothing about any other equipment.
+13. I never get a yes for an allergen that the menu warns of and the kitchen lists on nothing.
 
 ## Other rules
 - A removal takes the food out of every made-to-order recipe in the dish, at any depth. Whatever is inside a premade recipe stays, even if a loose portion of the same food comes off.
@@ -44,4 +45,5 @@
 - A CAN'T REMOVE line rules an order out even if its food has none of the guest's allergens. A "finds no" line doesn't, and `avoid` never prints one.
 - A "no" says nothing of missing information, even if the starting order is incomplete.
 - `avoid` names allergens as the kitchen spells them, and in `order`'s sequence, however they were keyed in.
+- If several of a guest's allergens are on the menu and on nothing in the kitchen, the refusal names the first in that sequence.
 - The counts on `avoid`'s last line have no commas in them, since commas separate them.

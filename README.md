@@ -57,6 +57,12 @@ tmp/main.foreign, which has to stay beside it.
   that the kitchen doesn't declare, or output that can't be written. But a closed pipe ends
   `compare` quietly, with 141.
 
+**Use one name for each allergen.** `avoid` exits with 2, even with `--dish`, if the menu warns of
+one of the guest's allergens and no food or equipment in the kitchen lists it. The menu warns of
+what's in any dish's `flags`, or in the `plus` of a modifier as any dish offers it. That catches a
+menu that says "dairy" where every recipe says "milk". Two names for one allergen otherwise go
+unnoticed: if just one food lists dairy, `avoid dairy` says yes to those that list milk.
+
 **A removal applies everywhere that it can, and the cook has to follow that.** "No butter" on a plate
 of toast and mash means no butter in either, and the milk warning is lifted on that understanding.
 It reaches every made-to-order recipe in the dish, or if the dish doesn't have that food, every
@@ -153,9 +159,11 @@ any kitchen and any number of modifiers, in every run that finishes.
 **What a guest can have**
 - An order that gets a yes is complete, has no CAN'T REMOVE line, and warns of none of the allergens
   that the guest's were matched to. The matching is only tested.
-- If adding up to `--most` of the dish's modifiers can give such an order, the dish gets a yes. The
-  order that's then offered keeps the `--with` modifiers, and adds as few as possible. That the dish
-  gets no yes otherwise is only tested.
+- In a run that isn't refused, if adding up to `--most` of the dish's modifiers can give such an
+  order, the dish gets a yes. The order that's then offered keeps the `--with` modifiers, and adds
+  as few as possible. That the dish gets no yes otherwise is only tested.
+- No dish is answered for an allergen that the menu warns of and the kitchen lists on nothing.
+  Finding what the menu warns of is only tested, as is that other allergens are answered.
 
 **The output and the exit codes**
 - `order` prints all those warnings and reasons. It then exits with 1 if the result is incomplete or

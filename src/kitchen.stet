@@ -84,6 +84,12 @@ fn Kitchen.check_no_cycle(self) {
   }
 }
 
+// Whether any food or equipment lists this allergen, even one that no dish uses.
+pub fn Kitchen.lists(self, allergen: Text) -> Bool {
+  @foods.any((_, food) => food.allergens is some(listed) and listed.has(allergen))
+    or @equipment.any((_, shared) => shared.allergens is some(listed) and listed.has(allergen))
+}
+
 pub fn Kitchen.parts_of(self, name: Str) -> [Text] {
   food = @foods.get(name) else return []
   food.parts

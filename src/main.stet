@@ -17,14 +17,8 @@ import ./restaurant { Restaurant }
 import ./survey { Tally }
 import ./terminal { Dish, Menu }
 
-// A guest gets no answer for an allergen that the menu warns of and the kitchen lists on nothing.
-claim before advice.advise(restaurant, _, asked) {
-  last Menu.warnings returned warnings and every allergen in asked.allergens {
-    if warnings.has(allergen) {
-      hazards.anything_carries(restaurant.kitchen, :allergen(allergen))
-    }
-  }
-}
+// Every answer for a guest goes through the checks in `advise_guest`.
+claim never uses advice.advise except [advise_guest]
 
 // Works out a customized dish's allergens from its recipes, beside the old terminal's answer.
 data Options {
@@ -153,6 +147,15 @@ fn advise_guest(restaurant: Restaurant, keyed: [Text], options: Avoid) -> Outcom
       and names == asked.allergens
   }
 
+  // A guest gets no answer for an allergen that the menu warns of and the kitchen lists on nothing.
+  claim before advice.advise(_, _, asked) {
+    last Menu.warnings returned warnings and every allergen in asked.allergens {
+      if warnings.has(allergen) {
+        hazards.anything_carries(restaurant.kitchen, :allergen(allergen))
+      }
+    }
+  }
+
   // What's printed is the advice that was worked out, and any yes in it decides the outcome.
   claim if succeeds {
     last report.describe_advice(_, _, shown) returned text
@@ -164,6 +167,16 @@ fn advise_guest(restaurant: Restaurant, keyed: [Text], options: Avoid) -> Outcom
 
   allergens = advice.match_allergens(restaurant.kitchen, keyed) catch advice.UnknownAllergen(e) {
     fail Failure { message: "the kitchen declares no allergen called \"{e.keyed}\"" }
+  }
+
+  // The recipes may have another name for it, and then every dish would get a yes.
+  warnings = restaurant.menu.warnings()
+  for allergen in allergens {
+    if warnings.has(allergen) and not restaurant.kitchen.lists(allergen) {
+      fail Failure {
+        message: "the menu warns of \"{allergen}\", but nothing in the kitchen carries it",
+      }
+    }
   }
 
   dishes: List<Dish> = match options.dish {
