@@ -1107,3 +1107,34 @@ test "avoid refuses just an allergen that some dish warns of and the kitchen lis
     }
   })
 }
+
+test "chips that don't say if they're premade can't go in a clean pan" with scenarios {
+  menu = """
+    \{
+      "flags": ["shellfish"],
+      "modifiers": \{"PAN": \{"label": "clean pan", "skip": "fryer", "changes_no_food": true}},
+      "dishes": \{"plate": \{"flags": [], "modifiers": ["PAN"]}}
+    }
+    """
+  kitchen = """
+    \{
+      "allergens": ["shellfish"],
+      "equipment": \{"fryer": \{"allergens": ["shellfish"]}, "grill": \{"allergens": []}},
+      "foods": \{
+        "plate": \{"premade": false, "parts": ["steak", "chips"]},
+        "steak": \{"allergens": [], "equipment": ["grill"]},
+        "chips": \{"allergens": [], "equipment": ["fryer"]}
+      }
+    }
+    """
+  scenarios.run(main, autostart: false, files: [("menu", menu), ("kitchen", kitchen)], () => {
+    expect allergens(each("avoid shellfish", "order plate", "compare")) == refused(
+      `kitchen: chips is cooked on "fryer", which a modifier skips, so it has to say if it's premade`
+    )
+
+    is_premade = each(true, false)
+    edit_file("kitchen", `["fryer"]`, `["fryer"], "premade": ` + "{is_premade}")
+    expect allergens("avoid shellfish").stdout.lines()[0]
+      == if is_premade { "plate: no" } else { "plate + clean pan: yes" }
+  })
+}
