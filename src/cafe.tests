@@ -73,7 +73,7 @@ fn flag_names(flags: [Bool]) -> List<Text> { names(Allergen.all.filter(flag => f
 data FoodJson {
   allergens: List<Text>?,
   parts: List<Text>,
-  premade: Bool,
+  premade: Bool?,
   equipment: List<Text>,
   incomplete: Bool,
 }
@@ -88,7 +88,8 @@ data KitchenJson {
 
 KitchenJson is Json
 
-pub fn Cafe.kitchen_file(self) -> Text {
+// The `silent` foods don't say if they're premade.
+pub fn Cafe.kitchen_file(self, silent: [Food] = []) -> Text {
   var kitchen = KitchenJson { allergens: names(Allergen.all), foods: Map(), equipment: Map() }
   for food in Food.all {
     label = @entry(food).label
@@ -96,7 +97,7 @@ pub fn Cafe.kitchen_file(self) -> Text {
     kitchen.foods[food.name] = FoodJson {
       allergens: if label is :blank { none } else { names(label.allergens) },
       parts: @parts(food).map(part => "{part.name}"),
-      premade: @is_premade(food),
+      premade: if silent.has(food) { none } else { @is_premade(food) },
       equipment: @equipment(food).map(equipment => "{equipment.name}"),
       incomplete: label is :partly_known,
     }

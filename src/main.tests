@@ -1138,3 +1138,45 @@ test "chips that don't say if they're premade can't go in a clean pan" with scen
       == if is_premade { "plate: no" } else { "plate + clean pan: yes" }
   })
 }
+
+test "leaving out whether a food is premade is refused, or else changes no warning" (
+  generated: Cafe,
+  is_silent: [Bool; 6],
+  codes: Codes,
+) with scenarios {
+  silent = cafe.Food.all.filter(food => is_silent[Int(food)] and generated.parts(food).is_empty())
+  refusals = model.refusals_of_silence(generated, silent)
+  with_cafe(generated, () => {
+    for command in ["order burger {codes.map(code => code.name).join(" ")}", "avoid fish"] {
+      scenarios.write_file("kitchen", generated.kitchen_file())
+      told = allergens(command)
+      scenarios.write_file("kitchen", generated.kitchen_file(silent))
+      untold = allergens(command)
+      if refusals.is_empty() {
+        expect untold.exit_code == told.exit_code
+        expect untold.stdout.replace(" (premade)", "") == told.stdout.replace(" (premade)", "")
+      } else {
+        expect refusals.has(untold)
+      }
+    }
+  })
+}
+
+// The steak is cooked on the grill, and doesn't say if it's premade.
+test "a skip counts as some dish offers it, whichever dish is ordered" with scenarios {
+  with_chip_shop(() => {
+    stir_fry = `"stir-fry": {"flags": ["soy"], "modifiers": ["PAN"`
+    edit_file("menu", `"NOFRY": {`, `"RAW": {"label": "raw", "skip": "grill"}, "NOFRY": {`)
+    expect allergens("order steak").exit_code == 0
+
+    edit_file("menu", stir_fry, stir_fry + `, "RAW"`)
+    edit_file("menu", `"wok"}`, `"wok"}, "RAW": {"skip": null}`)
+    expect allergens("order steak").exit_code == 0
+
+    (before, after) = each((`{"skip": null}`, "\{}"), (`"wok"`, `"grill"`))
+    edit_file("menu", before, after)
+    expect allergens("order 'fish and chips'") == refused(
+      `kitchen: steak is cooked on "grill", which a modifier skips, so it has to say if it's premade`
+    )
+  })
+}

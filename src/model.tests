@@ -441,6 +441,17 @@ pub fn refused(message: Str) -> CommandResult {
   CommandResult { exit_code: 2, stderr: "allergens: {message}\n" }
 }
 
+// The refusals that would do, if these foods don't say whether they're premade.
+pub fn refusals_of_silence(cafe: Cafe, silent: [Food]) -> List<CommandResult> {
+  skipped = Code.all.filter_map(code => cafe.change(code).skips)
+  rule = "which a modifier skips, so it has to say if it's premade"
+  silent.flat_map(food => {
+    cafe.equipment(food)
+      .filter(equipment => skipped.has(equipment))
+      .map(equipment => refused("kitchen: {food.name} is cooked on \"{equipment.name}\", {rule}"))
+  })
+}
+
 fn is_only_on_menu(cafe: Cafe, allergen: Allergen) -> Bool {
   (cafe.flags[Int(allergen)] or Code.all.any(code => cafe.change(code).sets() == allergen))
     and not Food.all.any(food => cafe.entry(food).label.allergens.has(allergen))

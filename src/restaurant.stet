@@ -1,5 +1,6 @@
 // Joins the old terminal's menu to the kitchen's recipes.
 import ./comparison { Comparison, History }
+import ./hazards { Source }
 import ./kitchen { Kitchen }
 import ./order { Order }
 import ./terminal { Menu, OrderTerminal }
@@ -9,6 +10,17 @@ pub type Restaurant { pub readonly menu: Menu, pub readonly kitchen: Kitchen }
 pub fn Restaurant.new(take menu: Menu, take kitchen: Kitchen) -> Restaurant {
   claim if succeeds {
     last Menu.flag_names returned flags and result.kitchen.declares(flags)
+  }
+
+  // A clean pan only spares a food that says it isn't premade.
+  claim if succeeds {
+    last Menu.skipped_equipment returned skipped and every source: Source {
+      if source.route.last() is some(name)
+          and hazards.brings(result.kitchen, name, source.equipment, source.hazard)
+          and hazards.is_skipped(result.kitchen, skipped, source) {
+        result.kitchen.foods.get(name) is some(food) and food.premade == false
+      }
+    }
   }
 
   // If the menu said "dairy" and the kitchen "milk", it would look as if nothing carried dairy.

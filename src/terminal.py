@@ -53,6 +53,10 @@ class Menu:
                 raised.update(self._menu.allergen_flags(dish, [modifier]))
         return sorted(raised)
 
+    def skipped_equipment(self) -> list[str]:
+        skips = {modifier.skip for dish in self._menu.dishes.values() for modifier in dish.modifiers}
+        return sorted(skips - {None})
+
     def dishes(self) -> list[Dish]:
         return [to_dish(dish) for dish in self._menu.dishes.values()]
 

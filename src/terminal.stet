@@ -29,6 +29,9 @@ pub port OrderTerminal {
   // The flags that some dish has, or that a modifier sets as some dish offers it.
   Menu.warnings(self) readonly -> List<Text>
 
+  // The equipment that a modifier skips, as some dish offers it.
+  Menu.skipped_equipment(self) readonly -> List<Text>
+
   Menu.dishes(self) readonly -> List<Dish>
   Menu.dish(self, keyed: Str) readonly -> Dish fails MenuError
   Menu.dish_name(self, keyed: Str) readonly -> Text fails MenuError
