@@ -1,7 +1,7 @@
 # Notes
 
 ## Open questions
-- Is a premade food's own equipment ever used while the order is made, as when premade nuggets are fried to order? The kitchen file can't say, so a `skip` leaves that warning on (rules 1 and 3). To let it be skipped, put the equipment on a made-to-order recipe that has the premade food as its part.
+None.
 
 ## Rules that must always hold
 1. I'm warned of an allergen as long as any ingredient that's left, however deeply nested, or any shared equipment that it's cooked on, carries it.
@@ -17,6 +17,7 @@
 11. A menu with no `skip` gets the same answers as it did before there was such a field.
 12. A `skip` takes no food off my plate, and changes nothing about any other equipment.
 13. I never get a yes for an allergen that the menu warns of and the kitchen lists on nothing.
+14. A clean pan only spares a food that says it isn't premade.
 
 ## Other rules
 - A removal takes the food out of every made-to-order recipe in the dish, at any depth. Whatever is inside a premade recipe stays, even if a loose portion of the same food comes off.

@@ -97,12 +97,14 @@ all that's added to it. The pan passes on no allergen, and no missing informatio
 - **It doesn't reach a premade food, or anything inside one.** Those were cooked before the order,
   so their equipment still counts. If a premade food is fried to order, put the fryer on a
   made-to-order recipe that has that food as its part.
+- If a modifier skips some equipment, as any dish offers it, every food that lists that equipment
+  has to say `premade` true or false, even one with no parts. Otherwise all three commands refuse.
 
 **The kitchen** declares its `allergens`. A dish's recipe is the food that has its name.
 
 | Entry in | Fields |
 |-|-|
-| `foods` | its own `allergens`; its `parts`, with `premade` true or false; the `equipment` that it's cooked on; `incomplete` |
+| `foods` | its own `allergens`; its `parts`; the `equipment` that it's cooked on; `premade`, which is needed with parts or with equipment that's skipped; `incomplete` |
 | `equipment` | the `allergens` that it passes on; `incomplete` |
 
 `"allergens": []` says that there are none. A kitchen is refused if it declares an allergen that's
@@ -123,6 +125,8 @@ any kitchen and any number of modifiers, in every run that finishes.
 - A food inside a premade recipe remains as long as that recipe does.
 - A `skip` takes no food off the plate. Nor does it take away what a food carries itself, what it
   gets from other equipment, or what a premade food or its parts were cooked on.
+- A clean pan only spares a food that says it isn't premade. Finding all the equipment that the
+  menu skips is only tested, as is that other foods needn't say.
 - A kitchen is only accepted if it declares every allergen that it or the menu's `flags` name.
 
 **The warnings**

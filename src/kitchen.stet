@@ -70,6 +70,17 @@ pub fn Kitchen.check_allergens(self, owner: Str, allergens: [Text]) {
   }
 }
 
+// A clean pan comes too late for a premade food, so it mustn't be a guess whether one is.
+pub fn Kitchen.check_skips(self, skipped: Set<Text>) {
+  for name, food in @foods {
+    if food.premade is none
+        and food.equipment.first_where(used => skipped.has(used)) is some(used) {
+      rule = "which a modifier skips, so it has to say if it's premade"
+      fail KitchenError { message: "{name} is cooked on \"{used}\", {rule}" }
+    }
+  }
+}
+
 // A recipe that's made of itself would look complete without ever naming an ingredient.
 fn Kitchen.check_no_cycle(self) {
   var edges = List<(Text, Text)>()

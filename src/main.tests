@@ -960,6 +960,7 @@ test "a skip doesn't say that its modifier changes no food" with scenarios {
 test "a clean pan comes too late for a premade food, and for what's in one" with scenarios {
   (entry, below) = each((`"tartar sauce": {`, ""), (`"egg yolk": {`, " > egg yolk"))
   with_chip_shop(() => {
+    edit_file("kitchen", `"egg yolk": {`, `"egg yolk": {"premade": false, `)
     edit_file("kitchen", entry, entry + `"equipment": ["fryer"], `)
     result = allergens("order 'fish and chips' PAN")
     expect result.exit_code == 0

@@ -25,6 +25,7 @@ pub fn Restaurant.new(take menu: Menu, take kitchen: Kitchen) -> Restaurant {
 
   // If the menu said "dairy" and the kitchen "milk", it would look as if nothing carried dairy.
   kitchen.check_allergens("the menu", menu.flag_names())
+  kitchen.check_skips(Set.of(menu.skipped_equipment()))
   Restaurant { menu, kitchen }
 }
 

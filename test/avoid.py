@@ -71,7 +71,7 @@ class Menu:
         return f"fryer {number}"
 
     def fries(self, number=0):
-        return self.food(allergens=[], equipment=[self.fryer(number)])
+        return self.food(allergens=[], premade=False, equipment=[self.fryer(number)])
 
     def with_pan(self, number=0, side=lambda menu: None, is_marked=True):
         added = side(self)
@@ -97,7 +97,8 @@ class Menu:
         return self
 
     def on_fryers(self, count):
-        return self.with_fixed(allergens=[], equipment=[self.fryer(number) for number in range(count)])
+        fryers = [self.fryer(number) for number in range(count)]
+        return self.with_fixed(allergens=[], premade=False, equipment=fryers)
 
     def with_fixed(self, **entry):
         self.parts.append(self.food(**entry))
