@@ -1181,3 +1181,23 @@ test "a skip counts as some dish offers it, whichever dish is ordered" with scen
     )
   })
 }
+
+test "a kitchen can't declare milk twice, once with a zero-width space" with scenarios {
+  with_deli(() => {
+    edit_file("kitchen", `"lupin"`, `"lupin", "milk\u200b"`)
+    edit_file("kitchen", `"butter": {"allergens": ["milk"`, `"butter": {"allergens": ["milk\u200b"`)
+    names = "\"milk\u{200b}\" (milk<U+200B>) and \"milk\""
+    expect allergens(each("avoid milk", "order sandwich", "compare"))
+      == refused("kitchen: the allergens {names} look the same. Spell it one way")
+  })
+}
+
+test "nor can it declare an accent in two encodings" with scenarios {
+  with_deli(() => {
+    edit_file("kitchen", `"lupin"`, `"lupin", "c\u00e9leri", "ce\u0301leri"`)
+    edit_file("kitchen", `"garlic"]`, `"garlic"], "allergens": ["ce\u0301leri"]`)
+    names = "\"c\u{e9}leri\" (c<U+00E9>leri) and \"ce\u{301}leri\" (ce<U+0301>leri)"
+    expect allergens(each("avoid c\u{e9}leri", "order sandwich", "compare"))
+      == refused("kitchen: the allergens {names} look the same. Spell it one way")
+  })
+}
