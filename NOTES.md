@@ -39,6 +39,8 @@ None.
 - A dish that's named twice to `compare` is listed and counted twice.
 - Dishes, modifiers and a guest's allergens are keyed in without regard to case or extra spaces. Names of foods, equipment and allergens have to match exactly, within and between the files.
 - Zero-width spaces count as white space, when an allergen is refused for being blank or "none".
+- When two allergens are refused for looking the same, a name that isn't plain ASCII is also spelled out, as in `milk<U+200B>`.
+- White space is extra at either end of a name, or beside other white space. So "tree nuts" and "treenuts" are two allergens.
 - A control character in a name is printed as U+FFFD, so that it can't start a line or erase one.
 - A recipe that contains itself is refused, and so is a modifier that sets an old flag without saying what it adds, whether or not it has `changes_no_food`.
 - A dish's modifiers are checked as the menu is read. A modifier that no dish offers is ignored.

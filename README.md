@@ -112,6 +112,11 @@ blank or called "none", whatever its capitals and the white space around it. Inf
 if an entry has neither `allergens` nor `parts`, if it says `"incomplete": true`, or if a name has
 no entry.
 
+A kitchen is also refused if it declares two different names that are the same apart from capitals,
+extra white space, invisible characters (Unicode's format characters) or how an accent is composed.
+An exact repeat is accepted. Other look-alikes aren't caught, such as "milk" with a Cyrillic letter
+in it, or "celeri" beside "céleri".
+
 ## What's proved
 The proofs start from the kitchen as it was read, and from whatever the Python answers. They cover
 any kitchen and any number of modifiers, in every run that finishes.
@@ -194,7 +199,7 @@ real main and the real Python have to match it on generated menus and kitchens, 
 up to eight modifiers in an order. With the example tests, that's the only check of:
 - The Python, including the modifier lookup and the old flags, and reading the command line and the
   two files. A recipe that contains itself has a generated test of its own, as has an allergen
-  that's blank or called "none".
+  that's blank, called "none" or spelled in two ways.
 - The wording and the sequence of the lines, and that the report has no others.
 - The first two lines, the "old flag" lines, the "finds no" lines, the reason that a CAN'T REMOVE
   line gives, and that every source that was taken away is listed, and not just one.

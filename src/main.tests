@@ -698,10 +698,11 @@ test "avoid gives no answer to a bad command line" with scenarios {
   })
 }
 
+// The terminal takes U+001F for a space, but Unicode doesn't, so the kitchen can declare both.
 test "an allergen stands for each of the kitchen's that it matches" with scenarios {
   stdout = """
     pie: no
-      has CRÈME  fraîche
+      has CRÈME\u{fffd}fraîche
         from pie > cream
       has crème fraîche
         from pie > pastry (premade) > butter
@@ -709,8 +710,12 @@ test "an allergen stands for each of the kitchen's that it matches" with scenari
 
     """
   with_bistro(() => {
-    edit_file("kitchen", `"peanut"`, `"peanut", "crème fraîche", "CRÈME  fraîche"`)
-    edit_file("kitchen", `"cream": {"allergens": [`, `"cream": {"allergens": ["CRÈME  fraîche", `)
+    edit_file("kitchen", `"peanut"`, `"peanut", "crème fraîche", "CRÈME\u001ffraîche"`)
+    edit_file(
+      "kitchen",
+      `"cream": {"allergens": [`,
+      `"cream": {"allergens": ["CRÈME\u001ffraîche", `,
+    )
     edit_file("kitchen", `"butter": {"allergens": [`, `"butter": {"allergens": ["crème fraîche", `)
     expect allergens("avoid 'Crème FRAÎCHE' --dish pie") == CommandResult { exit_code: 1, stdout }
   })
@@ -1198,6 +1203,15 @@ test "nor can it declare an accent in two encodings" with scenarios {
     edit_file("kitchen", `"garlic"]`, `"garlic"], "allergens": ["ce\u0301leri"]`)
     names = "\"c\u{e9}leri\" (c<U+00E9>leri) and \"ce\u{301}leri\" (ce<U+0301>leri)"
     expect allergens(each("avoid c\u{e9}leri", "order sandwich", "compare"))
+      == refused("kitchen: the allergens {names} look the same. Spell it one way")
+  })
+}
+
+test "nor can it declare names that differ in capitals and spaces" with scenarios {
+  with_deli(() => {
+    edit_file("kitchen", `"lupin"`, `"lupin", "tree nuts", "Tree  Nuts "`)
+    names = `"tree nuts" and "Tree  Nuts "`
+    expect allergens("order sandwich")
       == refused("kitchen: the allergens {names} look the same. Spell it one way")
   })
 }
