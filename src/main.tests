@@ -883,8 +883,14 @@ test "a modifier's skip goes for the food that it adds" with scenarios {
     steak + add pan fries
       old: milk
       new: milk
+      fish: removed
+        "add pan fries" took away fries > shared fryer
+      gluten: removed
+        "add pan fries" took away fries > shared fryer
       milk: kept
         from steak > shared grill
+      shellfish: removed
+        "add pan fries" took away fries > shared fryer
 
     """
   with_chip_shop(() => {
@@ -1213,5 +1219,73 @@ test "nor can it declare names that differ in capitals and spaces" with scenario
     names = `"tree nuts" and "Tree  Nuts "`
     expect allergens("order sandwich")
       == refused("kitchen: the allergens {names} look the same. Spell it one way")
+  })
+}
+
+const sides_menu = """
+  \{
+    "flags": ["milk", "peanut"],
+    "modifiers": \{
+      "TOAST": \{"label": "add toast", "add": "toast"},
+      "MASH": \{"label": "add mash", "add": "mash"},
+      "DRY": \{"label": "dry toast", "remove": "butter"},
+      "SATAY": \{"label": "add satay", "add": "satay"},
+      "NONUT": \{"label": "no peanuts", "remove": "peanuts"}
+    },
+    "dishes": \{"steak": \{"flags": [], "modifiers": ["TOAST", "MASH", "DRY", "SATAY", "NONUT"]}}
+  }
+  """
+
+const sides_kitchen = """
+  \{
+    "allergens": ["milk", "peanut"],
+    "foods": \{
+      "steak": \{"allergens": []},
+      "toast": \{"premade": false, "parts": ["rice bread", "butter"]},
+      "mash": \{"premade": false, "parts": ["potato", "butter"]},
+      "satay": \{"premade": false, "parts": ["peanuts", "satay sauce"]},
+      "rice bread": \{"allergens": []},
+      "potato": \{"allergens": []},
+      "butter": \{"allergens": ["milk"]},
+      "peanuts": \{"allergens": ["peanut"]}
+    }
+  }
+  """
+
+fn with_sides(scene: fn()) {
+  files: List<(Str, [u8])> = [("menu", sides_menu), ("kitchen", sides_kitchen)]
+  scenarios.run(main, autostart: false, files: files, scene)
+}
+
+test "the cook is told to leave the butter out of each added food" with scenarios {
+  stdout = """
+    steak + add toast + add mash + dry toast
+      old: none
+      new: none
+      milk: removed
+        "dry toast" took away toast > butter
+        "dry toast" took away mash > butter
+
+    """
+  with_sides(() => {
+    expect allergens("order steak 'add toast' 'add mash' 'dry toast'") == CommandResult { stdout }
+  })
+}
+
+test "an added food's warning isn't lifted while information is missing" with scenarios {
+  stdout = """
+    steak + add satay + no peanuts
+      old: none
+      new: peanut? (INCOMPLETE)
+      INCOMPLETE, so there may be other allergens
+        information is missing for satay > satay sauce
+      peanut: unconfirmed, as the missing information may hide a source
+        "no peanuts" took away satay > peanuts
+
+    """
+  with_sides(() => {
+    expect allergens("order steak 'add satay' 'no peanuts'")
+      == CommandResult { exit_code: 1, stdout }
+    expect allergens("compare --differences").stdout.contains(stdout)
   })
 }
