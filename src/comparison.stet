@@ -159,6 +159,20 @@ pub proof fn change_is_reported(
   }
 }
 
+// No warning that an added food would bring goes unmentioned, or at all while information is
+// missing.
+pub proof fn addition_is_reported(kitchen: Kitchen, found: Comparison, source: Source) {
+  require found == Comparison.of(kitchen, found.order, found.history)
+  require any modifier in found.order.modifiers {
+    modifier.adds is some(food) and hazards.is_in(kitchen, Helping { food, removed: [] }, source)
+  }
+
+  claim if source.hazard is :allergen(allergen) {
+    found.verdict(allergen) is not :absent
+      and (found.verdict(allergen).is_warning or not found.lacks_information())
+  }
+}
+
 pub spec fn has_same_modifiers(one: Order, other: Order) -> Bool {
   one.dish == other.dish
     and every modifier in one.modifiers { other.modifiers.has(modifier) }

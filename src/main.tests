@@ -479,6 +479,26 @@ test "each warning that differs from the plain dish's has a source" (generated: 
   })
 }
 
+// This asks the program what each food would bring, so it can't share a mistake with the model.
+test "no warning that a food would bring goes without a line" (generated: Cafe, codes: Codes)
+    with scenarios {
+  with_cafe(generated, () => {
+    for dish in cafe.dishes {
+      report = allergens("order {dish.name} {codes.map(code => code.name).join(" ")}").stdout
+      for food in [dish] + codes.filter_map(code => generated.change(code).adds) {
+        alone = `{"flags": [], "dishes": {"` + food.name + `": {"flags": []}}}`
+        scenarios.write_file("alone", alone)
+        brought = run_command("order {food.name} --menu alone --kitchen kitchen").stdout
+        for allergen in warnings_in(brought) {
+          expect lines_under(report, allergen)
+            .any(line => line.starts_with("    from ") or line.contains("took away"))
+          expect warnings_in(report).has(allergen) or not report.contains("INCOMPLETE")
+        }
+      }
+    }
+  })
+}
+
 // If any lines show a route after `lead`, those are all real, and name each food on any real route.
 fn expect_every_holder(lines: [Text], lead: Str, real: [Text]) {
   shown = lines.filter_map(line => line.cut_text(lead).1.map(place => "{place}"))

@@ -264,6 +264,9 @@ fn Ticket.paragraph(self, allergen: Allergen) -> Paragraph? {
   flag = @old_flag(allergen)
   plain = Ticket { ..self, codes: [] }
   is_in_plain_dish = not plain.places(allergen).is_empty()
+  is_in_addition = @codes
+    .filter_map(code => @cafe.change(code).adds)
+    .any(added => not Ticket { ..plain, dish: added }.places(allergen).is_empty())
 
   if not sources.is_empty() {
     warning = "{allergen.name}"
@@ -282,7 +285,7 @@ fn Ticket.paragraph(self, allergen: Allergen) -> Paragraph? {
   if was_in_doubt and not @is_incomplete() { gone.push(none) }
   losses = @took_away_lines(gone)
 
-  if @is_incomplete() and (flag.was_ever_set or is_in_plain_dish) {
+  if @is_incomplete() and (flag.was_ever_set or is_in_plain_dish or is_in_addition) {
     Paragraph {
       warning: "{allergen.name}?",
       heading: "unconfirmed, as the missing information may hide a source",
@@ -294,7 +297,7 @@ fn Ticket.paragraph(self, allergen: Allergen) -> Paragraph? {
       heading: "dropped, as nothing that's left carries it",
       details: losses + @old_flag_lines(allergen),
     }
-  } else if is_in_plain_dish or was_in_doubt {
+  } else if is_in_plain_dish or is_in_addition or was_in_doubt {
     Paragraph { warning: none, heading: "removed", details: losses }
   } else {
     none
