@@ -1,7 +1,7 @@
 # Notes
 
 ## Open questions
-None.
+- Does an added food "bring" a warning that's only in doubt? Say that "add satay" sets the old peanut flag, and its sauce is unknown, so the order has `peanut?`. If "no sauce" then clears the flag and leaves the order complete, peanut gets no line, where a plain dish's doubt would. Rule 15 is built for the allergens that the kitchen file gives the added food.
 
 ## Rules that must always hold
 1. I'm warned of an allergen as long as any ingredient that's left, however deeply nested, or any shared equipment that it's cooked on, carries it.
@@ -18,6 +18,7 @@ None.
 12. A `skip` takes no food off my plate, and changes nothing about any other equipment.
 13. I never get a yes for an allergen that the menu warns of and the kitchen lists on nothing.
 14. A clean pan only spares a food that says it isn't premade.
+15. No warning that an added food would bring goes without a line, or at all while information is missing.
 
 ## Other rules
 - A removal takes the food out of every made-to-order recipe in the dish, at any depth. Whatever is inside a premade recipe stays, even if a loose portion of the same food comes off.
@@ -29,7 +30,7 @@ None.
 - A "took away" line names the modifier that removed a food on its route, or if none did, the first one keyed in that skips its equipment.
 - Equipment carries only what the kitchen file declares for it. Nothing is inferred from the other dishes that use it.
 - An order that removes something from a premade sauce is still answered. The ingredient stays, with its warnings, and gets a CAN'T REMOVE line.
-- An incomplete result lifts no warning. If the plain dish had one, or the old routine raised it at any point in the order, it stays as "unconfirmed".
+- An incomplete result lifts no warning. If the plain dish had one, an added food would bring it, or the old routine raised it at any point in the order, it stays as "unconfirmed".
 - A source is shown by its shortest route: once if it's loose, and once for each outermost premade recipe that holds it.
 - After those lines, each recipe that holds a source at any depth gets a shortest route through it, unless an earlier line names it. That goes for an allergen's "from" lines, for its "took away" lines (all together, even if some are about missing information) and for the "information is missing for" lines.
 - Those added lines come shortest first. Of two routes with as many foods, one that ends in equipment is the longer.

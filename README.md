@@ -66,7 +66,8 @@ unnoticed: if just one food lists dairy, `avoid dairy` says yes to those that li
 **A removal applies everywhere that it can, and the cook has to follow that.** "No butter" on a plate
 of toast and mash means no butter in either, and the milk warning is lifted on that understanding.
 It reaches every made-to-order recipe in the dish, or if the dish doesn't have that food, every
-added one. It never reaches inside a premade recipe.
+added one. It never reaches inside a premade recipe. A warning that an added food would have brought
+is treated like one that the plain dish had, so its "took away" lines name the foods to change.
 
 ## The two files
 examples/ has one of each. An unknown field, a repeated key or an undeclared allergen is refused,
@@ -140,8 +141,8 @@ any kitchen and any number of modifiers, in every run that finishes.
   skips counts just for premade foods and what's inside them.
 - A result is incomplete exactly when information is missing for such a food or equipment, or a
   modifier names no food and isn't marked as changing none. Then that line ends with (INCOMPLETE),
-  and no warning is called removed or dropped. Every other warning that the plain dish had or the
-  old routine ever raised stays on it, with a question mark.
+  and no warning is called removed or dropped. Every other warning that the plain dish had, an added
+  food would bring or the old routine ever raised stays on it, with a question mark.
 - The line names no other allergen.
 - A warning is called wrongly removed exactly when it's carried, and the old routine had it for the
   plain dish or after an earlier modifier, but not at the end. The report has a line for it.
@@ -156,9 +157,10 @@ any kitchen and any number of modifiers, in every run that finishes.
 - Every recipe that's left and holds a source, at any depth, is on one of that allergen's "from"
   lines. The same goes for the "information is missing for" lines. Every route under an allergen is
   real, step by step.
-- An allergen of the plain dish that nothing carries any more has a "took away" line. Each of those
-  names a source that's gone, and a modifier that removes a food on its route, or if the food is
-  still there, one that skips its equipment. Together they name every recipe that held it.
+- An allergen of the plain dish or of an added food that nothing carries any more has a "took away"
+  line. Each of those names a source that's gone, and a modifier that removes a food on its route,
+  or if the food is still there, one that skips its equipment. Together they name every recipe that
+  held it.
 - A warning that differs from the plain dish's has a line, even if the plain dish's was unconfirmed.
   If it was, and is now gone, the "took away" lines name what lacked information.
 - A removal gets a CAN'T REMOVE line if its food is still served, other than in the food that it

@@ -31,16 +31,22 @@ fn old_flag(history: History, allergen: Text) -> OldFlag {
 // How the plain dish is warned of an allergen.
 pub type PlainWarning = certain | in_doubt | not_given
 
-table verdict(is_carried: Bool, is_complete: Bool, flag: OldFlag, plain: PlainWarning) -> Verdict {
-  true  | _     | :is_set      | :certain   => :kept
-  true  | _     | :is_set      | _          => :added
-  true  | _     | :was_cleared | _          => :restored
-  true  | _     | :never_set   | _          => :missed
-  false | false | :never_set   | :not_given => :absent
-  false | false | _            | _          => :unconfirmed
-  false | true  | :is_set      | _          => :dropped
-  false | true  | _            | :not_given => :absent
-  false | true  | _            | _          => :removed
+table verdict(
+  is_carried: Bool,
+  is_complete: Bool,
+  flag: OldFlag,
+  plain: PlainWarning,
+  is_in_addition: Bool,
+) -> Verdict {
+  true  | _     | :is_set      | :certain   | _     => :kept
+  true  | _     | :is_set      | _          | _     => :added
+  true  | _     | :was_cleared | _          | _     => :restored
+  true  | _     | :never_set   | _          | _     => :missed
+  false | false | :never_set   | :not_given | false => :absent
+  false | false | _            | _          | _     => :unconfirmed
+  false | true  | :is_set      | _          | _     => :dropped
+  false | true  | _            | :not_given | false => :absent
+  false | true  | _            | _          | _     => :removed
 }
 
 pub type Comparison {
@@ -49,12 +55,14 @@ pub type Comparison {
   pub readonly helpings: List<Helping>,
   pub readonly sources: List<Source>,
   pub readonly plain_sources: List<Source>,
+  pub readonly addition_sources: List<Source>,  // These are as if nothing were removed or skipped.
 }
 
 pub fn Comparison.of(kitchen: Kitchen, order: Order, history: History) -> Comparison {
   // The old flags have no say in what's found.
   claim result.sources == sources_in(kitchen, order.helpings(kitchen))
   claim result.plain_sources == sources_in(kitchen, Order { dish: order.dish }.helpings(kitchen))
+  claim result.addition_sources == sources_in(kitchen, order.whole_additions())
   claim result.order == order and result.history == history
   claim result.helpings == order.helpings(kitchen)
 
@@ -66,6 +74,7 @@ pub fn Comparison.of(kitchen: Kitchen, order: Order, history: History) -> Compar
     helpings,
     sources,
     plain_sources: sources_in(kitchen, Order { dish: order.dish }.helpings(kitchen)),
+    addition_sources: sources_in(kitchen, order.whole_additions()),
   }
 }
 
@@ -108,6 +117,7 @@ pub fn Comparison.plain_warning(self, allergen: Text) -> PlainWarning {
 pub fn Comparison.verdict(self, allergen: Text) -> Verdict {
   spec is_carried = has_hazard(@sources, :allergen(allergen))
   spec is_in_plain_dish = has_hazard(@plain_sources, :allergen(allergen))
+  spec is_in_addition = has_hazard(@addition_sources, :allergen(allergen))
   spec is_flagged = @history[@history.size - 1].has(allergen)
   spec was_flagged = @was_flagged(allergen)
 
@@ -116,7 +126,8 @@ pub fn Comparison.verdict(self, allergen: Text) -> Verdict {
 
   // With full information, nothing else is. Without it, no warning is lifted.
   claim result.is_warning
-    == (is_carried or (@lacks_information() and (was_flagged or is_in_plain_dish)))
+    == (is_carried
+      or (@lacks_information() and (was_flagged or is_in_plain_dish or is_in_addition)))
 
   // A warning is put in doubt only if it has no known source.
   claim (result is :unconfirmed) == (result.is_warning and not is_carried)
@@ -125,7 +136,8 @@ pub fn Comparison.verdict(self, allergen: Text) -> Verdict {
   spec is_gone = not is_carried and not @lacks_information()
   claim (result is :dropped) == (is_gone and is_flagged)
   spec was_in_doubt = has_hazard(@plain_sources, :missing_information) and @history[0].has(allergen)
-  claim (result is :removed) == (is_gone and not is_flagged and (is_in_plain_dish or was_in_doubt))
+  claim (result is :removed)
+    == (is_gone and not is_flagged and (is_in_plain_dish or is_in_addition or was_in_doubt))
 
   // `compare` leaves out a warning that's kept, so it mustn't be one that changed.
   claim (result is :kept) == (is_carried and is_flagged and is_in_plain_dish)
@@ -139,6 +151,7 @@ pub fn Comparison.verdict(self, allergen: Text) -> Verdict {
     @is_complete(),
     old_flag(@history, allergen),
     @plain_warning(allergen),
+    carries(@addition_sources, :allergen(allergen)),
   )
 }
 
@@ -201,6 +214,8 @@ pub proof fn sequence_is_ignored(
   hazard_is_in_both(kitchen, other.order, one.order, :missing_information)
   hazard_is_in_both(kitchen, one.order, other.order, :allergen(allergen))
   hazard_is_in_both(kitchen, other.order, one.order, :allergen(allergen))
+  addition_is_in_both(kitchen, one.order, other.order, :allergen(allergen))
+  addition_is_in_both(kitchen, other.order, one.order, :allergen(allergen))
 }
 
 // Whether each removal, addition and substitution in one order is in the other, whatever they skip.
@@ -239,12 +254,14 @@ pub proof fn skips_spare_nothing_else(kitchen: Kitchen, one: Comparison, other: 
   food_is_in_both(kitchen, one.order, other.order)
 }
 
-// Every allergen that either routine mentions for this order or its plain dish, sorted.
+// Every allergen that either routine mentions for this order, its plain dish or its additions,
+// sorted.
 pub fn Comparison.allergens(self) -> List<Text> {
   claim every allergen: Text {
     result.has(allergen)
       == (has_hazard(@sources, :allergen(allergen))
         or has_hazard(@plain_sources, :allergen(allergen))
+        or has_hazard(@addition_sources, :allergen(allergen))
         or @was_flagged(allergen))
   }
 
@@ -254,6 +271,7 @@ pub fn Comparison.allergens(self) -> List<Text> {
   var names = Set<Text>()
   for flags in @history { names.extend(flags) }
   add_allergens(edit names, @plain_sources)
+  add_allergens(edit names, @addition_sources)
   add_allergens(edit names, @sources)
   names.keys().sorted()
 }

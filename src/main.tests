@@ -470,7 +470,14 @@ test "each warning that differs from the plain dish's has a source" (generated: 
         changed = warnings_in(report)
         for allergen in plain + changed {
           if plain.has(allergen) == changed.has(allergen) { continue }
-          reason = if changed.has(allergen) { ["    from ", "the old flag"] } else { ["took away"] }
+          reason: List<Str> = if not changed.has(allergen) {
+            ["took away"]
+          } else if report.lines()[2].contains("{allergen}?") {
+            ["the old flag", "took away"]
+          } else {
+            ["    from "]
+          }
+
           expect lines_under(report, allergen)
             .any(line => reason.any(words => line.contains(words)))
         }

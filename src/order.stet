@@ -50,6 +50,11 @@ pub spec fn Order.is_addition(
   }
 }
 
+// Each added food, with nothing removed or skipped.
+pub fn Order.whole_additions(self) -> List<Helping> {
+  @modifiers.filter_map(modifier => modifier.adds).map(food => Helping { food, removed: [] })
+}
+
 // The dish comes first, and then each addition. The sequence of the modifiers makes no difference.
 pub fn Order.helpings(self, kitchen: Kitchen) -> List<Helping> {
   // The dish and all that's added to it are served, and nothing else is.

@@ -271,11 +271,13 @@ fn warning_names(comparison: Comparison) -> List<Text> {
     if source.hazard is :allergen(allergen) { result.has(allergen) }
   }
 
-  // While information is missing, so is all that the plain dish or the old routine had, with one.
+  // While information is missing, so is all that the plain dish, an added food or the old routine
+  // had, with one.
   claim every allergen: Text {
     if comparison.lacks_information()
         and not has_hazard(comparison.sources, :allergen(allergen))
         and (has_hazard(comparison.plain_sources, :allergen(allergen))
+          or has_hazard(comparison.addition_sources, :allergen(allergen))
           or comparison.was_flagged(allergen)) {
       result.has("{allergen}?")
     }

@@ -52,6 +52,17 @@ proof fn hazard_is_in_both(kitchen: Kitchen, one: Order, other: Order, hazard: H
   }
 }
 
+proof fn addition_is_in_both(kitchen: Kitchen, one: Order, other: Order, hazard: Hazard) {
+  require has_same_modifiers(one, other)
+  require sources_in(kitchen, one.whole_additions()) returns _
+  require sources_in(kitchen, other.whole_additions()) returns _
+  claim if has_hazard(sources_in(kitchen, one.whole_additions()), hazard) {
+    has_hazard(sources_in(kitchen, other.whole_additions()), hazard)
+  }
+
+  prove every helping in one.whole_additions() { other.whole_additions().has(helping) }
+}
+
 // Skips play no part in what's taken off, so orders that differ only in those have twins too.
 proof fn food_is_in_both(kitchen: Kitchen, one: Order, other: Order) {
   require changes_food_as(one, other), changes_food_as(other, one)
