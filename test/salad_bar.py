@@ -1,0 +1,93 @@
+#!/usr/bin/env python3
+"""Times `avoid` in the built program, $PROGRAM, where substitutes need toppings left off."""
+
+import itertools
+import json
+import os
+import random
+import subprocess
+import time
+from pathlib import Path
+
+ALLERGENS = ["egg", "gluten", "milk", "sesame", "soy"]
+
+
+class SaladBar:
+    """A menu whose sides can be swapped for salads. The guest can have no side and no topping."""
+
+    def __init__(self):
+        self.foods, self.modifiers, self.dishes, self.answers = {}, {}, {}, []
+
+    def toppings(self, count, parts=0):
+        """A topping that has parts is premade."""
+        names = [f"topping {number}" for number in range(count)]
+        for number, name in enumerate(names):
+            self.foods[name] = {"allergens": [ALLERGENS[number % 5]]}
+            if parts:
+                inside = [f"part {at} of {name}" for at in range(parts)]
+                self.foods[name] |= {"premade": True, "parts": inside}
+                self.foods |= dict.fromkeys(inside, {"allergens": []})
+        return names
+
+    def offer(self, label, **fields):
+        self.modifiers[label] = {"label": label, **fields}
+        return label
+
+    def add_dish(self, sides, toppings, arrange=list):
+        """`sides` has the salads for each side, and a salad is a list of toppings."""
+        dish = f"dish {len(self.dishes)}"
+        self.foods[dish] = {"premade": False, "parts": list(sides)}
+        choices = []
+        for side, salads in sides.items():
+            self.foods[side] = {"allergens": ["gluten"]}
+            choices.append({})
+            for parts in salads:
+                salad = f"salad {len(self.foods)}"
+                self.foods[salad] = {"premade": False, "parts": parts}
+                swap = self.offer(f"{salad} for {side}", remove=side, add=salad)
+                choices[-1][swap] = [swap, *(f"no {topping}" for topping in parts)]
+
+        removals = [self.offer(f"no {topping}", remove=topping) for topping in toppings]
+        offered = arrange([*itertools.chain(*choices), *removals])
+        self.dishes[dish] = {"flags": [], "modifiers": offered}
+
+        # An order takes one salad for each side, and leaves off all their toppings.
+        picks = itertools.product(*(choice.values() for choice in choices))
+        orders = (sorted(map(offered.index, set().union(*pick))) for pick in picks)
+        best = min(orders, key=lambda order: (len(order), order))
+        title = " + ".join([dish, *(offered[at] for at in best)])
+        self.answers.append(f"{title}: yes" if len(best) <= 8 else f"{dish}: no")
+
+    def check(self, name):
+        menu = {"flags": [], "modifiers": self.modifiers, "dishes": self.dishes}
+        Path("menu.json").write_text(json.dumps(menu))
+        Path("kitchen.json").write_text(json.dumps({"allergens": ALLERGENS, "foods": self.foods}))
+
+        # The limit leaves room for a slow machine.
+        options = "--most 8 --menu menu.json --kitchen kitchen.json".split()
+        command = [os.environ["PROGRAM"], "avoid", *ALLERGENS, *options]
+        start = time.monotonic()
+        done = subprocess.run(command, capture_output=True, text=True, timeout=20)
+        yeses = sum(answer.endswith(": yes") for answer in self.answers)
+        print(f"{time.monotonic() - start:.1f} s: {name} ({yeses} yes)", flush=True)
+
+        assert (done.returncode, done.stderr) == (0 if yeses else 1, ""), done
+        titles = [line for line in done.stdout.splitlines()[:-1] if not line.startswith(" ")]
+        assert titles == self.answers, name
+
+
+def toast_or_salad(name, size=8, parts=0, dishes_differ=False):
+    """100 dishes can have any of 15 salads for their toast, each with some of 25 toppings."""
+    rng, bar = random.Random(0), SaladBar()
+    toppings = bar.toppings(25, parts)
+    for _ in range(100):
+        if not dishes_differ:
+            rng.seed(0)
+        bar.add_dish({"toast": [rng.sample(toppings, size) for _ in range(15)]}, toppings)
+    bar.check(name)
+
+
+toast_or_salad("eight toppings a salad")
+toast_or_salad("dishes that differ", dishes_differ=True)
+toast_or_salad("premade toppings", parts=4)
+toast_or_salad("six toppings a salad", size=6)
