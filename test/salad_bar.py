@@ -87,7 +87,23 @@ def toast_or_salad(name, size=8, parts=0, dishes_differ=False):
     bar.check(name)
 
 
+def drawn(seed, side_count):
+    """Each of 100 dishes has its own salads and sequence, and takes about eight modifiers."""
+    rng, bar = random.Random(seed), SaladBar()
+    toppings = bar.toppings(25, parts=rng.choice([0, 4]))
+    for _ in range(100):
+        pool = toppings[: rng.randint(10, 25)]
+        least = 8 // side_count + rng.randint(-1, 1)
+        sides = {f"side {number}": [] for number in range(side_count)}
+        for _, side in zip(range(40 - len(pool)), itertools.cycle(sides)):
+            sides[side].append(rng.sample(pool, least + rng.randint(0, 1)))
+        bar.add_dish(sides, pool, lambda labels: rng.sample(labels, len(labels)))
+    bar.check(f"seed {seed}, with salads for {side_count} of a dish's sides")
+
+
 toast_or_salad("eight toppings a salad")
 toast_or_salad("dishes that differ", dishes_differ=True)
 toast_or_salad("premade toppings", parts=4)
 toast_or_salad("six toppings a salad", size=6)
+for seed in range(8):
+    drawn(seed, side_count=1 + seed % 4)
