@@ -221,9 +221,14 @@ is no slower if its dish offers 300 modifiers. A recipe 1,000 levels deep takes 
 time and memory grow with the square of the depth, and so may the report's size. Each allergen
 that's shown takes one more pass over the recipes.
 
-`avoid --most 8` takes under a second on most of test/avoid.py's menus, and up to two on the
-hardest. They have 100 dishes with 40 modifiers each, with skips and without. Its speed isn't proved.
-It never gives up on a search, and a menu of that size can take minutes if many substitutes each need
-many things left off. REVIEWS.md has one.
+`avoid --most 8` takes under a second on most of the menus in test/avoid.py and test/salad_bar.py,
+and up to two on the hardest. They have 100 dishes with 40 modifiers each, with skips and without,
+and with substitutes that need many toppings left off. Its speed isn't proved, and it never gives up
+on a search.
+
+**It can still be slow** if several foods on one dish each have dozens of substitutes, and those all
+need things left off, since it may try each combination. 100 dishes with three such sides, and 50
+salads for each side, took 16 seconds. So may a contrived dish, with many overlapping ways to clear
+its allergens that all just miss `--most`. A lower `--most` or a `--dish` is quicker.
 
 Nothing can check that the kitchen file is true to the kitchen.

@@ -1,7 +1,8 @@
 // Tells the search when no further modifiers can make an order keep to a diet.
 //
 // It asks which changes would have to be made, and not which modifiers would be used, so several
-// choices for one food don't multiply the work. It may be too hopeful, but it's never too gloomy.
+// choices for one food don't multiply the work. It only tries those one by one if each of them adds
+// something wrong. It may be too hopeful, but it's never too gloomy.
 import ./diet { Diet }
 import ./hazards
 import ./kitchen { Kitchen }
@@ -29,8 +30,12 @@ type Outlook {
   in_dish: Set<Text>,
 }
 
-// The further changes that are to be made, and the others that still could be.
-data Plan { made: List<Change>, open: Set<Change> }
+// The further changes that are to be made, and the others that still could be. `chosen` has the
+// modifiers that are to make them, where that's been decided.
+data Plan { made: List<Change>, open: Set<Change>, chosen: List<Modifier> = [] }
+
+// One of these modifiers has to be used, and whichever it is, what it adds has this need.
+data Choice { modifiers: List<Modifier>, need: Need }
 
 // Returns false only if the diet allows no order that puts up to `spare` offered modifiers on this.
 pub fn is_hopeful(
@@ -76,7 +81,21 @@ fn Outlook.can_finish(self, take plan: Plan, spare: Size, edit failures: Map<Cha
     if @is_in_reach(old plan, spare, goal) { result }
   }
 
-  needs = @needs(plan).sorted_by(need => need.size)
+  certain = @needs(plan)
+  choices = plan.made.filter_map(change => @choice(plan, change, certain, spare))
+  prove every goal: Order {
+    if @is_in_reach(plan, spare, goal) {
+      every choice in choices { choice.is_met(still_to_make(@order, plan.made, goal), goal) }
+    }
+  }
+
+  needs = (certain + choices.map(choice => choice.need)).sorted_by(need => need.size)
+  prove every goal: Order {
+    if @is_in_reach(plan, spare, goal) {
+      every need in needs { meets(still_to_make(@order, plan.made, goal), need) }
+    }
+  }
+
   if fewest_to_meet(needs) > spare { return false }
 
   // A change that does two things joins a food's need to a pan's, so count with the pans first too.
@@ -86,6 +105,30 @@ fn Outlook.can_finish(self, take plan: Plan, spare: Size, edit failures: Map<Cha
   // Any need would do. But if a hopeless one came last, it would be tried again for every way of
   // meeting the others.
   hardest = needs.min_by(need => ease(need, failures)) else return true
+
+  // Meeting a choice's need a change at a time would mix the toppings of all its substitutes.
+  if not certain.has(hardest) and choices.first_where(one => one.need == hardest) is some(choice) {
+    for at, modifier in choice.modifiers {
+      invariant every goal: Order {
+        if @is_in_reach(plan, spare, goal) {
+          every done in choice.modifiers[..at] { not goal.modifiers.has(done) }
+        }
+      }
+
+      decided = Plan { ..plan, chosen: copy plan.chosen + [modifier] }
+      prove every goal: Order {
+        if @is_in_reach(plan, spare, goal) and goal.modifiers.has(modifier) {
+          @is_in_reach(decided, spare, goal)
+        }
+      }
+
+      if @can_finish(decided, spare, edit failures) { return true }
+    }
+
+    for change in hardest { failures.increment(change) }
+    return false
+  }
+
   for at, change in hardest {
     invariant every goal: Order {
       if @is_in_reach(old plan, spare, goal) {
@@ -98,7 +141,7 @@ fn Outlook.can_finish(self, take plan: Plan, spare: Size, edit failures: Map<Cha
 
     // Every plan that makes this change is tried here, so the later ones do without it.
     _ = plan.open.swap_remove(change)
-    next = Plan { made: copy plan.made + [change], open: copy plan.open }
+    next = Plan { ..plan, made: copy plan.made + [change] }
     prove every goal: Order {
       if @is_in_reach(before, spare, goal) {
         if still_to_make(@order, plan.made, goal).has(change) {
@@ -157,33 +200,44 @@ fn Outlook.needs(self, plan: Plan) -> List<Need> {
 
   @needs_in(plan, none)
     + @order.modifiers.flat_map(modifier => @needs_in(plan, modifier))
-    + plan.made.filter_map(change => @need_to_replace(plan, change))
+    + plan.chosen.flat_map(modifier => @needs_in(plan, modifier))
 }
 
 // If every modifier that makes a change adds something wrong, one of those has to be put right.
-fn Outlook.need_to_replace(self, plan: Plan, change: Change) -> Need? {
+// This leaves out any that would take too many changes, along with the `certain` needs.
+fn Outlook.choice(self, plan: Plan, change: Change, certain: [Need], spare: Size) -> Choice? {
   claim every goal: Order {
-    if @leads_to(plan, goal) and plan.made.has(change) and result is some(changes) {
-      meets(still_to_make(@order, plan.made, goal), changes)
+    if @is_in_reach(plan, spare, goal)
+        and plan.made.has(change)
+        and (every one in certain { meets(still_to_make(@order, plan.made, goal), one) })
+        and result is some(choice) {
+      choice.is_met(still_to_make(@order, plan.made, goal), goal)
     }
   }
 
-  var need = List<Change>()
+  if plan.chosen.any(modifier => Change.of(modifier) == change) { return none }
+  var modifiers = List<Modifier>(), need = List<Change>()
   for at, modifier in @offered {
     invariant every goal: Order {
-      if @leads_to(plan, goal) and any done in @offered[..at] {
-        goal.modifiers.has(done) and Change.of(done) == change
-      } {
+      if @is_in_reach(plan, spare, goal)
+          and (every one in certain { meets(still_to_make(@order, plan.made, goal), one) })
+          and any done in @offered[..at] {
+            goal.modifiers.has(done) and Change.of(done) == change
+          } {
         meets(still_to_make(@order, plan.made, goal), need)
+          and any one in modifiers { goal.modifiers.has(one) }
       }
     }
 
     if modifier.removes != change.removes or modifier.skips != change.skips { continue }
     needs = @needs_in(plan, modifier)
-    need.extend(try needs.min_by(one => one.size))
+    smallest = try needs.min_by(one => one.size)
+    if fewest_to_meet(needs + certain) > spare { continue }
+    modifiers.push(modifier)
+    need.extend(smallest)
   }
 
-  Set.of(need).into_list()
+  Choice { modifiers, need: Set.of(need).into_list() }
 }
 
 // The needs of what `adder` adds, or with none, of the dish.

@@ -42,6 +42,10 @@ spec fn meets(changes: [Change], need: [Change]) -> Bool {
   any change in need { changes.has(change) }
 }
 
+spec fn Choice.is_met(self, changes: [Change], goal: Order) -> Bool {
+  meets(changes, @need) and any modifier in @modifiers { goal.modifiers.has(modifier) }
+}
+
 spec fn Change.cures(self, foods: [Text], equipment: Text?) -> Bool {
   (@removes is some(food) and foods.has(food)) or (equipment is not none and @skips == equipment)
 }
@@ -61,6 +65,7 @@ spec fn Outlook.leads_to(self, plan: Plan, goal: Order) -> Bool {
   (every food: Text { @in_dish.has(food) == goal.dish_has(@kitchen, food) })
     and goal.builds_on(@order, @offered)
     and @diet.is_kept_by(@kitchen, goal)
+    and (every modifier in plan.chosen { goal.modifiers.has(modifier) })
     and (every change in plan.made {
       any modifier in goal.modifiers { @offered.has(modifier) and Change.of(modifier) == change }
     })
@@ -82,6 +87,7 @@ proof fn either_branch(
   goal: Order,
 ) {
   require taken.made == plan.made + [change], left.made == plan.made
+  require taken.chosen == plan.chosen, left.chosen == plan.chosen
   require every other in plan.open {
     other == change or (taken.open.has(other) and left.open.has(other))
   }
