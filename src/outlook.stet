@@ -116,12 +116,6 @@ fn Outlook.can_finish(self, take plan: Plan, spare: Size, edit failures: Map<Cha
       }
 
       decided = Plan { ..plan, chosen: copy plan.chosen + [modifier] }
-      prove every goal: Order {
-        if @is_in_reach(plan, spare, goal) and goal.modifiers.has(modifier) {
-          @is_in_reach(decided, spare, goal)
-        }
-      }
-
       if @can_finish(decided, spare, edit failures) { return true }
     }
 
