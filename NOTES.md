@@ -14,7 +14,7 @@
 8. An order is never called complete if one of its modifiers names no food and isn't marked as changing none.
 9. If I key in an order that got a yes, `order` calls it complete, has no CAN'T REMOVE line, and warns of none of my allergens.
 10. Unless the run is refused, if any order within the limit suits me, the dish gets a yes, and no order with fewer modifiers would have suited.
-11. A menu with no `skip` gets the same answers as it did before there was such a field.
+11. A menu with no `skip` gets the same answers as it would if there were no such field.
 12. A `skip` takes no food off my plate, and changes nothing about any other equipment.
 13. I never get a yes for an allergen that the menu warns of and the kitchen lists on nothing.
 14. A clean pan only spares a food that says it isn't premade.

@@ -206,7 +206,7 @@ up to eight modifiers in an order. With the example tests, that's the only check
 - The first two lines, the "old flag" lines, the "finds no" lines, the reason that a CAN'T REMOVE
   line gives, and that every source that was taken away is listed, and not just one.
 - That of two modifiers that skip the same equipment, the one keyed in first is named.
-- That a menu with no `skip` gets the answers that it did before there was such a field.
+- That a menu with no `skip` gets the answers that it would if there were no such field.
 - That a source is shown by its shortest route, and once for each premade recipe that holds it.
   That any further line names a new recipe, by a shortest route through it.
 - Which dishes `compare` goes through, that it counts the orders that it works out, and that it
