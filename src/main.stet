@@ -224,7 +224,7 @@ fn run(options: Options) -> Outcome {
   }
 }
 
-fn main() -> u8 {
+pub fn main() -> u8 {
   // A valid command line is always carried out, and its outcome decides the exit code.
   claim after cli.read<Options>(_, _, _, _, _) returned _ { run called }
   claim if last run returned outcome {

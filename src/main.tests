@@ -3,20 +3,9 @@ import json
 import server/scenarios { CommandResult, run_command }
 import ./cafe { Cafe, Code }
 import ./model { Ticket, refused }
-import ./samples
-
-fn with_diner(scene: fn()) {
-  files: List<(Str, [u8])> = [
-    ("menu", samples.menu_json),
-    ("kitchen", samples.kitchen_json),
-    ("empty", "\{}"),
-    ("bare", `{"allergens": ["milk"], "foods": {}}`),
-  ]
-  scenarios.run(main, autostart: false, files: files, scene)
-}
-
-fn allergens(arguments: Str) -> CommandResult {
-  run_command("{arguments} --menu menu --kitchen kitchen")
+import ./scenes/harness { Files, edit_file, lines_under, run_program, with_files }
+import ./scenes/restaurants {
+  bistro, cafe_files, chip_shop, deli, diner, steak_and_sides, steakhouse,
 }
 
 test "taking the cheese off leaves the milk in the sauce" with scenarios {
@@ -37,28 +26,28 @@ test "taking the cheese off leaves the milk in the sauce" with scenarios {
         from chicken sandwich > sesame bun
 
     """
-  with_diner(() => {
-    expect allergens("order 'Chicken Sandwich' '86 cheese'") == CommandResult { stdout }
+  with_files(diner(), () => {
+    expect run_program("order 'Chicken Sandwich' '86 cheese'") == CommandResult { stdout }
   })
 }
 
 test "butter only leaves the premade sauce with the sauce" with scenarios {
-  with_diner(() => {
-    stuck = allergens("order 'chicken sandwich' NOCHZ NOBTR")
+  with_files(diner(), () => {
+    stuck = run_program("order 'chicken sandwich' NOCHZ NOBTR")
     expect stuck.exit_code == 1
     expect stuck.stdout.lines()[2..4] == [
       "  new: egg, gluten, milk, mustard, sesame",
       `  "no butter" CAN'T REMOVE butter from garlic sauce, which is premade`,
     ]
 
-    freed = allergens("order 'chicken sandwich' NOCHZ NOBTR NOSAU")
+    freed = run_program("order 'chicken sandwich' NOCHZ NOBTR NOSAU")
     expect freed.exit_code == 0 and freed.stdout.lines()[2] == "  new: gluten, sesame"
   })
 }
 
 test "every modifier of a long order counts" with scenarios {
-  with_diner(() => {
-    expect allergens("order 'chicken sandwich' NOCHZ PESTO NOSAU GFBUN NOBTR").stdout.lines()[..3]
+  with_files(diner(), () => {
+    expect run_program("order 'chicken sandwich' NOCHZ PESTO NOSAU GFBUN NOBTR").stdout.lines()[..3]
       == [
         "chicken sandwich + no cheese + add pesto + no sauce + gluten-free bun + no butter",
         "  old: egg, tree nuts",
@@ -82,21 +71,23 @@ test "missing information makes the result incomplete" with scenarios {
         from tofu bowl > chili crisp
 
     """
-  with_diner(() => {
-    expect allergens("order 'tofu bowl' NONUT") == CommandResult { exit_code: 1, stdout }
-    expect allergens("order 'tofu bowl' NONUT mild").exit_code == 0
+  with_files(diner(), () => {
+    expect run_program("order 'tofu bowl' NONUT") == CommandResult { exit_code: 1, stdout }
+    expect run_program("order 'tofu bowl' NONUT mild").exit_code == 0
   })
 }
 
 test "an order that isn't on the menu gets no answer" with scenarios {
-  with_diner(() => {
-    expect allergens("order pie") == refused(`there's no dish called "pie"`)
-    expect allergens("order 'tofu bowl' dry") == refused(`tofu bowl has no modifier "dry"`)
+  with_files(diner(), () => {
+    expect run_program("order pie") == refused(`there's no dish called "pie"`)
+    expect run_program("order 'tofu bowl' dry") == refused(`tofu bowl has no modifier "dry"`)
   })
 }
 
 test "a bad file is named" with scenarios {
-  with_diner(() => {
+  with_files(diner(), () => {
+    scenarios.write_file("empty", "\{}")
+    scenarios.write_file("bare", `{"allergens": ["milk"], "foods": {}}`)
     expect run_command("order a --menu x --kitchen kitchen")
       == refused(`"x": no such file or folder`)
     expect run_command("order a --menu empty --kitchen kitchen")
@@ -115,8 +106,8 @@ fn headings(output: Str) -> List<Text> {
 }
 
 test "compare tries a dish plain, with each modifier and with each pair" with scenarios {
-  with_diner(() => {
-    result = allergens("compare 'tofu bowl'")
+  with_files(diner(), () => {
+    result = run_program("compare 'tofu bowl'")
     expect result.exit_code == 1
     expect headings(result.stdout) == [
       "tofu bowl",
@@ -129,8 +120,8 @@ test "compare tries a dish plain, with each modifier and with each pair" with sc
 }
 
 test "a pair is listed in both sequences only if the old routine tells them apart" with scenarios {
-  with_diner(() => {
-    listed = headings(allergens("compare 'chicken sandwich'").stdout)
+  with_files(diner(), () => {
+    listed = headings(run_program("compare 'chicken sandwich'").stdout)
     expect listed.has("chicken sandwich + no cheese + add pesto")
     expect listed.has("chicken sandwich + add pesto + no cheese")
     expect listed.has("chicken sandwich + no cheese + no sauce")
@@ -139,10 +130,10 @@ test "a pair is listed in both sequences only if the old routine tells them apar
 }
 
 test "--differences leaves out the orders that agree, and still counts them" with scenarios {
-  with_diner(() => {
-    expect headings(allergens("compare 'tofu bowl' --differences").stdout)
+  with_files(diner(), () => {
+    expect headings(run_program("compare 'tofu bowl' --differences").stdout)
       == ["tofu bowl", "tofu bowl + no peanuts", "4 orders compared"]
-    expect allergens("compare --differences").stdout.lines().last_items(5) == [
+    expect run_program("compare --differences").stdout.lines().last_items(5) == [
       "37 orders compared",
       "  19 where the old routine wrongly removed a warning",
       "  11 where it missed one",
@@ -167,17 +158,17 @@ test "a needless old warning is a difference, but not a danger" with scenarios {
       0 incomplete
 
     """
-  with_diner(() => {
+  with_files(diner(), () => {
     scenarios.write_file("menu", `{"flags": ["soy"], "dishes": {"rice": {"flags": ["soy"]}}}`)
-    expect allergens("compare --differences") == CommandResult { stdout }
+    expect run_program("compare --differences") == CommandResult { stdout }
   })
 }
 
 test "a wrongly removed warning or a missed one is a danger by itself" with scenarios {
-  with_diner(() => {
-    expect allergens("compare 'chicken sandwich'").exit_code == 1
+  with_files(diner(), () => {
+    expect run_program("compare 'chicken sandwich'").exit_code == 1
     scenarios.write_file("menu", `{"flags": [], "dishes": {"tofu": {"flags": []}}}`)
-    expect allergens("compare").exit_code == 1
+    expect run_program("compare").exit_code == 1
   })
 }
 
@@ -199,64 +190,24 @@ test "a warning that leaves with an unknown food says where it went" with scenar
         "no sauce" took away noodles > sauce, whose information is missing
 
     """
-  scenarios.run(main, autostart: false, files: [("menu", menu), ("kitchen", kitchen)], () => {
-    expect allergens("order noodles").stdout.lines()[2] == "  new: sesame? (INCOMPLETE)"
-    expect allergens("order noodles DRY") == CommandResult { stdout }
-    expect allergens("compare").stdout.contains(stdout)
+  with_files(Files { menu, kitchen }, () => {
+    expect run_program("order noodles").stdout.lines()[2] == "  new: sesame? (INCOMPLETE)"
+    expect run_program("order noodles DRY") == CommandResult { stdout }
+    expect run_program("compare").stdout.contains(stdout)
   })
 }
 
 test "compare takes every dish that's named" with scenarios {
-  with_diner(() => {
-    expect allergens("compare 'chicken sandwich' 'fish and chips' 'tofu bowl'")
-      == allergens("compare")
+  with_files(diner(), () => {
+    expect run_program("compare 'chicken sandwich' 'fish and chips' 'tofu bowl'")
+      == run_program("compare")
   })
 }
 
 test "compare prints nothing if any dish isn't on the menu" with scenarios {
-  with_diner(() => {
-    expect allergens("compare 'tofu bowl' pie") == refused(`there's no dish called "pie"`)
+  with_files(diner(), () => {
+    expect run_program("compare 'tofu bowl' pie") == refused(`there's no dish called "pie"`)
   })
-}
-
-const steakhouse_menu = """
-  \{
-    "flags": ["gluten", "milk"],
-    "modifiers": \{
-      "NOBTR": \{"label": "no butter", "remove": "butter", "minus": ["milk"]},
-      "SHRMP": \{"label": "add shrimp"},
-      "WDONE": \{"label": "well done"}
-    },
-    "dishes": \{
-      "steak plate": \{"flags": ["gluten", "milk"], "modifiers": ["NOBTR", "SHRMP", "WDONE"]}
-    }
-  }
-  """
-
-const steakhouse_kitchen = """
-  \{
-    "allergens": ["gluten", "milk", "shellfish"],
-    "foods": \{
-      "steak plate": \{"premade": false, "parts": ["steak", "toast", "mash"]},
-      "toast": \{"premade": false, "parts": ["bread", "butter"]},
-      "mash": \{"premade": false, "parts": ["potato", "butter"]},
-      "steak": \{"allergens": []},
-      "bread": \{"allergens": ["gluten"]},
-      "butter": \{"allergens": ["milk"]},
-      "potato": \{"allergens": []}
-    }
-  }
-  """
-
-fn with_steakhouse(scene: fn()) {
-  files: List<(Str, [u8])> = [("menu", steakhouse_menu), ("kitchen", steakhouse_kitchen)]
-  scenarios.run(main, autostart: false, files: files, scene)
-}
-
-fn edit_file(path: Str, before: Str, after: Str) {
-  text = scenarios.read_file(path) else panic("no such file")
-  expect text.count(before) == 1
-  scenarios.write_file(path, text.replace(before, after))
 }
 
 test "the toast and the mash are both named for their butter" with scenarios {
@@ -271,10 +222,10 @@ test "the toast and the mash are both named for their butter" with scenarios {
         "no butter" took away steak plate > mash > butter
 
     """
-  with_steakhouse(() => {
-    expect lines_under(allergens("order 'steak plate'").stdout, "milk")
+  with_files(steakhouse(), () => {
+    expect lines_under(run_program("order 'steak plate'").stdout, "milk")
       == ["    from steak plate > toast > butter", "    from steak plate > mash > butter"]
-    expect allergens("order 'steak plate' 'no butter'") == CommandResult { stdout }
+    expect run_program("order 'steak plate' 'no butter'") == CommandResult { stdout }
   })
 }
 
@@ -292,8 +243,8 @@ test "a modifier that names no food makes the result incomplete" with scenarios 
         from steak plate > mash > butter
 
     """
-  with_steakhouse(() => {
-    expect allergens("order 'steak plate' 'add shrimp'") == CommandResult { exit_code: 1, stdout }
+  with_files(steakhouse(), () => {
+    expect run_program("order 'steak plate' 'add shrimp'") == CommandResult { exit_code: 1, stdout }
   })
 }
 
@@ -336,9 +287,9 @@ test "compare finds just the orders with that modifier incomplete" with scenario
       3 incomplete
 
     """
-  with_steakhouse(() => {
+  with_files(steakhouse(), () => {
     mark_well_done()
-    expect allergens("compare --differences") == CommandResult { exit_code: 1, stdout }
+    expect run_program("compare --differences") == CommandResult { exit_code: 1, stdout }
   })
 }
 
@@ -354,9 +305,9 @@ test "a dish can mark a modifier as changing no food" with scenarios {
         from steak plate > mash > butter
 
     """
-  with_steakhouse(() => {
+  with_files(steakhouse(), () => {
     override_well_done(`{"changes_no_food": true}`)
-    expect allergens("order 'steak plate' 'well done'") == CommandResult { stdout }
+    expect run_program("order 'steak plate' 'well done'") == CommandResult { stdout }
   })
 }
 
@@ -377,27 +328,27 @@ test "an undescribed modifier is listed once, after the foods that lack informat
         from steak plate > mash > herb butter (premade) > butter
 
     """
-  with_steakhouse(() => {
+  with_files(steakhouse(), () => {
     herb_butter = `"herb butter": {"premade": true, "parts": ["butter", "seasoning"]}`
     edit_file("kitchen", `"bread", "butter"`, `"bread", "herb butter"`)
     edit_file("kitchen", `"potato", "butter"]}`, `"potato", "herb butter"]}, ` + herb_butter)
-    expect allergens("order 'steak plate' 'add shrimp' SHRMP")
+    expect run_program("order 'steak plate' 'add shrimp' SHRMP")
       == CommandResult { exit_code: 1, stdout }
   })
 }
 
 test "a modifier can't both add a food and change none" with scenarios {
-  with_steakhouse(() => {
+  with_files(steakhouse(), () => {
     mark_well_done()
     override_well_done(`{"add": "butter"}`)
-    expect allergens("order 'steak plate'")
+    expect run_program("order 'steak plate'")
       == refused("menu: steak plate: WDONE has changes_no_food, but removes or adds a food")
   })
 }
 
 test "a kitchen can't declare an allergen called None, or a blank one" with scenarios {
   (name, command) = each(("None", "order 'steak plate'"), (" ", "compare"))
-  with_steakhouse(() => {
+  with_files(steakhouse(), () => {
     edit_file("kitchen", `"shellfish"`, "\"shellfish\", \"{name}\"")
     edit_file(
       "kitchen",
@@ -405,25 +356,19 @@ test "a kitchen can't declare an allergen called None, or a blank one" with scen
       `"steak": {"allergens": [` + each("\"{name}\"", ""),
     )
     advice = `Write "allergens": [] to say that there are none`
-    expect allergens(command)
+    expect run_program(command)
       == refused("kitchen: an allergen can't be called \"{name}\". {advice}")
   })
-}
-
-fn with_cafe(generated: Cafe, scene: fn()) {
-  menu = generated.menu_file()
-  kitchen = generated.kitchen_file()
-  scenarios.run(main, autostart: false, files: [("menu", menu), ("kitchen", kitchen)], scene)
 }
 
 type Codes = List<Code> where it.size <= 8
 
 test "order prints just what a plain model does" (generated: Cafe, codes: Codes) with scenarios {
-  with_cafe(generated, () => {
+  with_files(cafe_files(generated), () => {
     for dish in cafe.dishes {
       for count in 0..=codes.size {
         keyed = codes[..count].map(code => code.name).join(" ")
-        expect allergens("order {dish.name} {keyed}")
+        expect run_program("order {dish.name} {keyed}")
           == Ticket { cafe: generated, dish, codes: codes[..count] }.answer()
       }
     }
@@ -431,11 +376,12 @@ test "order prints just what a plain model does" (generated: Cafe, codes: Codes)
 }
 
 test "compare prints just what a plain model does" (generated: Cafe) with scenarios {
-  with_cafe(generated, () => {
-    expect allergens("compare") == model.survey(generated, cafe.dishes, is_differences_only: false)
-    expect allergens("compare sauce burger --differences")
+  with_files(cafe_files(generated), () => {
+    expect run_program("compare")
+      == model.survey(generated, cafe.dishes, is_differences_only: false)
+    expect run_program("compare sauce burger --differences")
       == model.survey(generated, [:sauce, :burger], is_differences_only: true)
-    expect allergens("compare sauce")
+    expect run_program("compare sauce")
       == model.survey(generated, [:sauce], is_differences_only: false)
   })
 }
@@ -447,23 +393,12 @@ fn warnings_in(report: Str) -> List<Text> {
     .filter(allergen => report.lines()[2].contains(allergen))
 }
 
-fn lines_under(report: Str, allergen: Str) -> List<Text> {
-  (_, some(rest)) = report.cut_text("\n  {allergen}: ") else return []
-  var lines = List<Text>()
-  for line in rest.lines()[1..] {
-    if not line.starts_with("    ") { break }
-    lines.push(line)
-  }
-
-  lines
-}
-
 // This only reads what's printed, so it can't share a mistake with the model.
 test "each warning that differs from the plain dish's has a source" (generated: Cafe)
     with scenarios {
-  with_cafe(generated, () => {
+  with_files(cafe_files(generated), () => {
     for dish in cafe.dishes {
-      stdout = allergens("compare {dish.name}").stdout
+      stdout = run_program("compare {dish.name}").stdout
       reports = stdout.split_text("\n\n").filter(report => report.starts_with(dish.name))
       plain = warnings_in(reports[0])
       for report in reports {
@@ -489,9 +424,9 @@ test "each warning that differs from the plain dish's has a source" (generated: 
 // This asks the program what each food would bring, so it can't share a mistake with the model.
 test "no warning that a food would bring goes without a line" (generated: Cafe, codes: Codes)
     with scenarios {
-  with_cafe(generated, () => {
+  with_files(cafe_files(generated), () => {
     for dish in cafe.dishes {
-      report = allergens("order {dish.name} {codes.map(code => code.name).join(" ")}").stdout
+      report = run_program("order {dish.name} {codes.map(code => code.name).join(" ")}").stdout
       for food in [dish] + codes.filter_map(code => generated.change(code).adds) {
         alone = `{"flags": [], "dishes": {"` + food.name + `": {"flags": []}}}`
         scenarios.write_file("alone", alone)
@@ -520,10 +455,10 @@ fn expect_every_holder(lines: [Text], lead: Str, real: [Text]) {
 // This doesn't depend on which routes the model would choose to show.
 test "every recipe that holds a source is named, by a real route" (generated: Cafe, codes: Codes)
     with scenarios {
-  with_cafe(generated, () => {
+  with_files(cafe_files(generated), () => {
     for count in 0..=codes.size {
       ticket = Ticket { cafe: generated, dish: :burger, codes: codes[..count] }
-      report = allergens("order burger {ticket.codes.map(code => code.name).join(" ")}").stdout
+      report = run_program("order burger {ticket.codes.map(code => code.name).join(" ")}").stdout
       gaps = report.lines().filter(line => not line.contains("modifier")).map(line => "{line}")
       expect_every_holder(gaps, "is missing for ", ticket.every_place(none, is_whole: false))
 
@@ -546,10 +481,10 @@ test "every recipe that holds a source is named, by a real route" (generated: Ca
 // The proof of this takes for granted that the Python raises the same flags in any sequence.
 test "the new warnings are the same in any sequence" (generated: Cafe, codes: Codes)
     with scenarios {
-  with_cafe(generated, () => {
+  with_files(cafe_files(generated), () => {
     new_lines = [codes, codes.reversed(), codes.sorted_by(code => Int(code))].map(sequence => {
       keyed = sequence.map(code => code.name).join(" ")
-      "{allergens("order burger {keyed}").stdout.lines()[2]}"
+      "{run_program("order burger {keyed}").stdout.lines()[2]}"
     })
 
     expect new_lines.all(line => line.starts_with("  new: ") and line == new_lines[0])
@@ -567,8 +502,8 @@ test "avoid offers an order of each dish, with as many modifiers as it takes" wi
     3 yes, 0 can't tell, 0 no
 
     """
-  with_diner(() => {
-    expect allergens("avoid milk sesame") == CommandResult { stdout }
+  with_files(diner(), () => {
+    expect run_program("avoid milk sesame") == CommandResult { stdout }
   })
 }
 
@@ -586,8 +521,8 @@ test "allergens are keyed in loosely, and a no says where they come from" with s
     2 yes, 0 can't tell, 1 no
 
     """
-  with_diner(() => {
-    expect allergens("avoid ' Gluten' egg EGG") == CommandResult { stdout }
+  with_files(diner(), () => {
+    expect run_program("avoid ' Gluten' egg EGG") == CommandResult { stdout }
   })
 }
 
@@ -598,8 +533,8 @@ test "the sauce comes off so that the guest's own removal works" with scenarios 
     1 yes, 0 can't tell, 0 no
 
     """
-  with_diner(() => {
-    expect allergens("avoid sesame --dish 'Chicken Sandwich' --with 'no butter'")
+  with_files(diner(), () => {
+    expect run_program("avoid sesame --dish 'Chicken Sandwich' --with 'no butter'")
       == CommandResult { stdout }
   })
 }
@@ -613,62 +548,10 @@ test "a dish that needs more than --most gets a no, with its CAN'T REMOVE line" 
     0 yes, 0 can't tell, 1 no
 
     """
-  with_diner(() => {
-    expect allergens("avoid sesame --most 1 --dish 'chicken sandwich' --with NOBTR")
+  with_files(diner(), () => {
+    expect run_program("avoid sesame --most 1 --dish 'chicken sandwich' --with NOBTR")
       == CommandResult { exit_code: 1, stdout }
   })
-}
-
-const bistro_menu = """
-  \{
-    "flags": ["egg", "gluten", "milk", "peanut"],
-    "modifiers": \{
-      "NOMASH": \{"label": "no mash", "remove": "mash", "minus": ["milk"]},
-      "NOTOAST": \{"label": "no toast", "remove": "toast", "minus": ["gluten"]},
-      "NOBTR": \{"label": "no butter", "remove": "butter", "minus": ["milk"]},
-      "OIL": \{"label": "oil for butter", "remove": "butter", "add": "olive oil"},
-      "HERB": \{"label": "herb butter", "remove": "butter", "add": "herb butter"},
-      "NOCRM": \{"label": "no cream", "remove": "cream", "minus": ["milk"]},
-      "SHRIMP": \{"label": "add shrimp"},
-      "WELL": \{"label": "well done", "changes_no_food": true}
-    },
-    "dishes": \{
-      "steak plate": \{
-        "flags": ["gluten", "milk"],
-        "modifiers": ["NOMASH", "NOTOAST", "HERB", "OIL", "NOBTR", "SHRIMP", "WELL"]
-      },
-      "soup": \{"flags": ["milk"], "modifiers": ["NOCRM"]},
-      "pie": \{"flags": ["gluten", "milk"], "modifiers": ["NOCRM", "NOBTR"]}
-    }
-  }
-  """
-
-const bistro_kitchen = """
-  \{
-    "allergens": ["egg", "gluten", "milk", "peanut"],
-    "foods": \{
-      "steak plate": \{"premade": false, "parts": ["steak", "toast", "mash"]},
-      "toast": \{"premade": false, "parts": ["bread", "butter"]},
-      "mash": \{"premade": false, "parts": ["potato", "butter"]},
-      "herb butter": \{"premade": false, "parts": ["butter", "parsley"]},
-      "soup": \{"premade": false, "parts": ["stock", "cream"]},
-      "pie": \{"premade": false, "parts": ["pastry", "cream"]},
-      "pastry": \{"premade": true, "parts": ["flour", "butter"]},
-      "steak": \{"allergens": []},
-      "potato": \{"allergens": []},
-      "parsley": \{"allergens": []},
-      "olive oil": \{"allergens": []},
-      "bread": \{"allergens": ["gluten"]},
-      "flour": \{"allergens": ["gluten"]},
-      "butter": \{"allergens": ["milk"]},
-      "cream": \{"allergens": ["milk"]}
-    }
-  }
-  """
-
-fn with_bistro(scene: fn()) {
-  files: List<(Str, [u8])> = [("menu", bistro_menu), ("kitchen", bistro_kitchen)]
-  scenarios.run(main, autostart: false, files: files, scene)
 }
 
 test "avoid has three answers, and says when the old terminal will contradict a yes"
@@ -687,7 +570,7 @@ test "avoid has three answers, and says when the old terminal will contradict a 
     1 yes, 1 can't tell, 1 no
 
     """
-  with_bistro(() => { expect allergens("avoid milk") == CommandResult { stdout } })
+  with_files(bistro(), () => { expect run_program("avoid milk") == CommandResult { stdout } })
 }
 
 test "a wanted modifier that names no food rules out a yes" with scenarios {
@@ -698,30 +581,31 @@ test "a wanted modifier that names no food rules out a yes" with scenarios {
     0 yes, 1 can't tell, 0 no
 
     """
-  with_bistro(() => {
-    expect allergens("avoid gluten --dish 'steak plate' --with 'well done' --with 'add shrimp'")
+  with_files(bistro(), () => {
+    expect run_program("avoid gluten --dish 'steak plate' --with 'well done' --with 'add shrimp'")
       == CommandResult { exit_code: 1, stdout }
   })
 }
 
 test "an allergen that the kitchen doesn't declare gets no answer" with scenarios {
-  with_bistro(() => {
-    expect allergens("avoid milk dairy")
+  with_files(bistro(), () => {
+    expect run_program("avoid milk dairy")
       == refused(`the kitchen declares no allergen called "dairy"`)
   })
 }
 
 test "avoid gives no answer to a bad command line" with scenarios {
-  with_bistro(() => {
-    expect allergens("avoid")
+  with_files(bistro(), () => {
+    expect run_program("avoid")
       == refused("too few arguments for ALLERGENS...: expected at least 1 (see --help)")
-    expect allergens("avoid ' '") == refused(`the kitchen declares no allergen called " "`)
-    expect allergens("avoid milk --most 9") == refused("--most must be 0 to 8 (see --help)")
-    expect allergens("avoid milk --most -1") == refused("--most must be 0 to 8 (see --help)")
-    expect allergens("avoid milk --most few") == refused("--most has to be an integer (see --help)")
-    expect allergens("avoid milk --with NOCRM") == refused("--with needs --dish (see --help)")
-    expect allergens("avoid milk --dish tart") == refused(`there's no dish called "tart"`)
-    expect allergens("avoid milk --dish pie --with OIL") == refused(`pie has no modifier "OIL"`)
+    expect run_program("avoid ' '") == refused(`the kitchen declares no allergen called " "`)
+    expect run_program("avoid milk --most 9") == refused("--most must be 0 to 8 (see --help)")
+    expect run_program("avoid milk --most -1") == refused("--most must be 0 to 8 (see --help)")
+    expect run_program("avoid milk --most few")
+      == refused("--most has to be an integer (see --help)")
+    expect run_program("avoid milk --with NOCRM") == refused("--with needs --dish (see --help)")
+    expect run_program("avoid milk --dish tart") == refused(`there's no dish called "tart"`)
+    expect run_program("avoid milk --dish pie --with OIL") == refused(`pie has no modifier "OIL"`)
   })
 }
 
@@ -736,7 +620,7 @@ test "an allergen stands for each of the kitchen's that it matches" with scenari
     0 yes, 0 can't tell, 1 no
 
     """
-  with_bistro(() => {
+  with_files(bistro(), () => {
     edit_file("kitchen", `"peanut"`, `"peanut", "crème fraîche", "CRÈME\u001ffraîche"`)
     edit_file(
       "kitchen",
@@ -744,7 +628,7 @@ test "an allergen stands for each of the kitchen's that it matches" with scenari
       `"cream": {"allergens": ["CRÈME\u001ffraîche", `,
     )
     edit_file("kitchen", `"butter": {"allergens": [`, `"butter": {"allergens": ["crème fraîche", `)
-    expect allergens("avoid 'Crème FRAÎCHE' --dish pie") == CommandResult { exit_code: 1, stdout }
+    expect run_program("avoid 'Crème FRAÎCHE' --dish pie") == CommandResult { exit_code: 1, stdout }
   })
 }
 
@@ -759,10 +643,10 @@ test "avoid prints just what a plain model does" (
   names = avoided.map(allergen => "{allergen.name}")
   plain = cafe.dishes.map(dish => Ticket { cafe: generated, dish, codes: [] })
   keyed = wanted.map(code => "--with {code.name}").join(" ")
-  with_cafe(generated, () => {
-    expect allergens("avoid {names.join(" ")}") == model.avoid(plain, names, most: 4)
+  with_files(cafe_files(generated), () => {
+    expect run_program("avoid {names.join(" ")}") == model.avoid(plain, names, most: 4)
     for ticket in plain {
-      expect allergens("avoid {names[0]} --most {most} --dish {ticket.dish.name} {keyed}")
+      expect run_program("avoid {names[0]} --most {most} --dish {ticket.dish.name} {keyed}")
         == model.avoid([Ticket { ..ticket, codes: wanted }], names[..1], most)
     }
   })
@@ -800,62 +684,9 @@ test "avoid chooses eight of forty modifiers" with scenarios {
     1 yes, 0 can't tell, 0 no
 
     """
-  scenarios.run(main, autostart: false, files: [("menu", menu), ("kitchen", recipes)], () => {
-    expect allergens("avoid milk --most 8") == CommandResult { stdout }
+  with_files(Files { menu, kitchen: recipes }, () => {
+    expect run_program("avoid milk --most 8") == CommandResult { stdout }
   })
-}
-
-const chip_shop_menu = """
-  \{
-    "flags": ["egg", "fish", "gluten", "milk", "soy"],
-    "modifiers": \{
-      "GRILL": \{
-        "label": "grilled fish", "remove": "battered cod", "add": "grilled cod", "minus": ["gluten"]
-      },
-      "NOFRY": \{"label": "no fries", "remove": "fries"},
-      "FRIES": \{"label": "add fries", "add": "fries"},
-      "SAUTE": \{"label": "add pan fries", "add": "fries", "skip": "fryer"},
-      "PAN": \{"label": "clean pan", "skip": "fryer", "changes_no_food": true},
-      "OWN": \{"label": "cook separately", "skip": "fryer", "changes_no_food": true}
-    },
-    "dishes": \{
-      "fish and chips": \{
-        "flags": ["egg", "fish", "gluten"], "modifiers": ["GRILL", "PAN", "OWN", "NOFRY"]
-      },
-      "stir-fry": \{"flags": ["soy"], "modifiers": ["PAN"], "overrides": \{"PAN": \{"skip": "wok"}}},
-      "steak": \{"flags": ["milk"], "modifiers": ["FRIES", "SAUTE", "PAN"]}
-    }
-  }
-  """
-
-const chip_shop_kitchen = """
-  \{
-    "allergens": ["egg", "fish", "gluten", "milk", "shellfish", "soy"],
-    "equipment": \{
-      "fryer": \{"allergens": ["fish", "gluten", "shellfish"]},
-      "grill": \{"allergens": ["milk"]},
-      "wok": \{"allergens": ["shellfish"], "incomplete": true}
-    },
-    "foods": \{
-      "fish and chips": \{"premade": false, "parts": ["battered cod", "fries", "tartar sauce"]},
-      "stir-fry": \{"premade": false, "parts": ["tofu"], "equipment": ["wok"]},
-      "steak": \{"allergens": [], "equipment": ["grill"]},
-      "battered cod": \{"premade": false, "parts": ["cod", "flour"], "equipment": ["fryer"]},
-      "grilled cod": \{"premade": false, "parts": ["cod"], "equipment": ["grill"]},
-      "fries": \{"premade": false, "parts": ["potato"], "equipment": ["fryer"]},
-      "tartar sauce": \{"premade": true, "parts": ["egg yolk"]},
-      "cod": \{"allergens": ["fish"]},
-      "flour": \{"allergens": ["gluten"]},
-      "potato": \{"allergens": []},
-      "egg yolk": \{"allergens": ["egg"]},
-      "tofu": \{"allergens": ["soy"]}
-    }
-  }
-  """
-
-fn with_chip_shop(scene: fn()) {
-  files: List<(Str, [u8])> = [("menu", chip_shop_menu), ("kitchen", chip_shop_kitchen)]
-  scenarios.run(main, autostart: false, files: files, scene)
 }
 
 test "a clean pan takes away the fryer's allergens, and leaves the food's own" with scenarios {
@@ -874,8 +705,8 @@ test "a clean pan takes away the fryer's allergens, and leaves the food's own" w
         "clean pan" took away fish and chips > fries > shared fryer
 
     """
-  with_chip_shop(() => {
-    expect allergens("order 'fish and chips' 'clean pan'") == CommandResult { stdout }
+  with_files(chip_shop(), () => {
+    expect run_program("order 'fish and chips' 'clean pan'") == CommandResult { stdout }
   })
 }
 
@@ -899,8 +730,8 @@ test "a loss is put down to a removal if there is one, or else to the first skip
         "cook separately" took away fish and chips > fries > shared fryer
 
     """
-  with_chip_shop(() => {
-    expect allergens("order 'fish and chips' 'cook separately' 'clean pan' 'grilled fish'")
+  with_files(chip_shop(), () => {
+    expect run_program("order 'fish and chips' 'cook separately' 'clean pan' 'grilled fish'")
       == CommandResult { stdout }
   })
 }
@@ -920,8 +751,8 @@ test "a modifier's skip goes for the food that it adds" with scenarios {
         "add pan fries" took away fries > shared fryer
 
     """
-  with_chip_shop(() => {
-    expect allergens("order steak 'add pan fries'") == CommandResult { stdout }
+  with_files(chip_shop(), () => {
+    expect run_program("order steak 'add pan fries'") == CommandResult { stdout }
   })
 }
 
@@ -934,8 +765,8 @@ test "a skip of equipment that isn't used gets no line" with scenarios {
         from steak > shared grill
 
     """
-  with_chip_shop(() => {
-    expect allergens("order steak 'clean pan'") == CommandResult { stdout }
+  with_files(chip_shop(), () => {
+    expect run_program("order steak 'clean pan'") == CommandResult { stdout }
   })
 }
 
@@ -962,30 +793,30 @@ test "compare tries a dish's own skip, which passes on no missing information" w
       1 incomplete
 
     """
-  with_chip_shop(() => {
-    expect allergens("compare stir-fry") == CommandResult { exit_code: 1, stdout }
+  with_files(chip_shop(), () => {
+    expect run_program("compare stir-fry") == CommandResult { exit_code: 1, stdout }
   })
 }
 
 test "a skip has to be one name" with scenarios {
-  with_chip_shop(() => {
+  with_files(chip_shop(), () => {
     edit_file("menu", `"clean pan", "skip": "fryer"`, `"clean pan", "skip": ["fryer", "grill"]`)
-    expect allergens("order steak") == refused("menu: fish and chips: PAN: skip has to be a name")
+    expect run_program("order steak") == refused("menu: fish and chips: PAN: skip has to be a name")
   })
 }
 
 test "a skip has to name the equipment exactly" with scenarios {
-  with_chip_shop(() => {
+  with_files(chip_shop(), () => {
     edit_file("menu", `"wok"`, each(`"Wok"`, `"wok "`, `"tofu"`))
-    expect allergens("order stir-fry PAN").stdout.lines()[1..]
-      == allergens("order stir-fry").stdout.lines()[1..]
+    expect run_program("order stir-fry PAN").stdout.lines()[1..]
+      == run_program("order stir-fry").stdout.lines()[1..]
   })
 }
 
 test "a skip doesn't say that its modifier changes no food" with scenarios {
-  with_chip_shop(() => {
+  with_files(chip_shop(), () => {
     edit_file("menu", `"wok"`, `"wok", "changes_no_food": false`)
-    result = allergens("order stir-fry PAN")
+    result = run_program("order stir-fry PAN")
     expect result.exit_code == 1
     expect result.stdout.lines()[2..5] == [
       "  new: shellfish?, soy (INCOMPLETE)",
@@ -997,10 +828,10 @@ test "a skip doesn't say that its modifier changes no food" with scenarios {
 
 test "a clean pan comes too late for a premade food, and for what's in one" with scenarios {
   (entry, below) = each((`"tartar sauce": {`, ""), (`"egg yolk": {`, " > egg yolk"))
-  with_chip_shop(() => {
+  with_files(chip_shop(), () => {
     edit_file("kitchen", `"egg yolk": {`, `"egg yolk": {"premade": false, `)
     edit_file("kitchen", entry, entry + `"equipment": ["fryer"], `)
-    result = allergens("order 'fish and chips' PAN")
+    result = run_program("order 'fish and chips' PAN")
     expect result.exit_code == 0
     expect result.stdout.lines()[2] == "  new: egg, fish, gluten, shellfish"
     expect lines_under(result.stdout, "shellfish")
@@ -1019,8 +850,8 @@ test "avoid offers a clean pan" with scenarios {
     3 yes, 0 can't tell, 0 no
 
     """
-  with_chip_shop(() => {
-    expect allergens("avoid shellfish gluten") == CommandResult { stdout }
+  with_files(chip_shop(), () => {
+    expect run_program("avoid shellfish gluten") == CommandResult { stdout }
   })
 }
 
@@ -1032,45 +863,15 @@ test "a clean pan doesn't make the cod free of fish" with scenarios {
     0 yes, 0 can't tell, 1 no
 
     """
-  with_chip_shop(() => {
-    expect allergens("avoid fish --dish 'fish and chips' --with 'clean pan'")
+  with_files(chip_shop(), () => {
+    expect run_program("avoid fish --dish 'fish and chips' --with 'clean pan'")
       == CommandResult { exit_code: 1, stdout }
   })
 }
 
-const deli_menu = """
-  \{
-    "flags": ["dairy", "gluten", "lupin"],
-    "modifiers": \{
-      "NOCHZ": \{"label": "no cheese", "remove": "cheddar", "minus": ["dairy"]},
-      "NOSAU": \{"label": "no sauce", "remove": "garlic sauce"}
-    },
-    "dishes": \{"sandwich": \{"flags": ["dairy", "gluten"], "modifiers": ["NOCHZ", "NOSAU"]}}
-  }
-  """
-
-const deli_kitchen = """
-  \{
-    "allergens": ["dairy", "gluten", "lupin", "milk"],
-    "foods": \{
-      "sandwich": \{"premade": false, "parts": ["bun", "cheddar", "garlic sauce"]},
-      "garlic sauce": \{"premade": true, "parts": ["butter", "garlic"]},
-      "bun": \{"allergens": ["gluten"]},
-      "cheddar": \{"allergens": ["milk"]},
-      "butter": \{"allergens": ["milk"]},
-      "garlic": \{"allergens": []}
-    }
-  }
-  """
-
-fn with_deli(scene: fn()) {
-  files: List<(Str, [u8])> = [("menu", deli_menu), ("kitchen", deli_kitchen)]
-  scenarios.run(main, autostart: false, files: files, scene)
-}
-
 test "avoid gives no answer for dairy if the recipes say milk" with scenarios {
-  with_deli(() => {
-    expect allergens(each("avoid dairy", "avoid gluten ' DAIRY' --dish sandwich --with NOCHZ"))
+  with_files(deli(), () => {
+    expect run_program(each("avoid dairy", "avoid gluten ' DAIRY' --dish sandwich --with NOCHZ"))
       == refused(`the menu warns of "dairy", but nothing in the kitchen carries it`)
   })
 }
@@ -1082,10 +883,10 @@ test "other allergens and other commands are still answered then" with scenarios
     1 yes, 0 can't tell, 0 no
 
     """
-  with_deli(() => {
-    expect allergens("avoid milk lupin") == CommandResult { stdout }
-    expect allergens("order sandwich").stdout.lines()[2] == "  new: gluten, milk"
-    expect allergens("compare").stdout.contains("4 orders compared")
+  with_files(deli(), () => {
+    expect run_program("avoid milk lupin") == CommandResult { stdout }
+    expect run_program("order sandwich").stdout.lines()[2] == "  new: gluten, milk"
+    expect run_program("compare").stdout.contains("4 orders compared")
   })
 }
 
@@ -1136,8 +937,8 @@ test "avoid refuses just an allergen that some dish warns of and the kitchen lis
       or (mentions.is_offered[at] and (mentions.overrides_plus[at] else mentions.has_plus))
   })
 
-  scenarios.run(main, autostart: false, files: [("menu", menu), ("kitchen", kitchen)], () => {
-    for result in [allergens("avoid lupin"), allergens("avoid Lupin --dish rice")] {
+  with_files(Files { menu, kitchen }, () => {
+    for result in [run_program("avoid lupin"), run_program("avoid Lupin --dish rice")] {
       if is_warned_of and not on_food and not on_equipment {
         expect result == refused(`the menu warns of "lupin", but nothing in the kitchen carries it`)
       } else {
@@ -1166,14 +967,14 @@ test "chips that don't say if they're premade can't go in a clean pan" with scen
       }
     }
     """
-  scenarios.run(main, autostart: false, files: [("menu", menu), ("kitchen", kitchen)], () => {
-    expect allergens(each("avoid shellfish", "order plate", "compare")) == refused(
+  with_files(Files { menu, kitchen }, () => {
+    expect run_program(each("avoid shellfish", "order plate", "compare")) == refused(
       `kitchen: chips is cooked on "fryer", which a modifier skips, so it has to say if it's premade`
     )
 
     is_premade = each(true, false)
     edit_file("kitchen", `["fryer"]`, `["fryer"], "premade": ` + "{is_premade}")
-    expect allergens("avoid shellfish").stdout.lines()[0]
+    expect run_program("avoid shellfish").stdout.lines()[0]
       == if is_premade { "plate: no" } else { "plate + clean pan: yes" }
   })
 }
@@ -1185,12 +986,12 @@ test "leaving out whether a food is premade is refused, or else changes no warni
 ) with scenarios {
   silent = cafe.Food.all.filter(food => is_silent[Int(food)] and generated.parts(food).is_empty())
   refusals = model.refusals_of_silence(generated, silent)
-  with_cafe(generated, () => {
+  with_files(cafe_files(generated), () => {
     for command in ["order burger {codes.map(code => code.name).join(" ")}", "avoid fish"] {
       scenarios.write_file("kitchen", generated.kitchen_file())
-      told = allergens(command)
+      told = run_program(command)
       scenarios.write_file("kitchen", generated.kitchen_file(silent))
-      untold = allergens(command)
+      untold = run_program(command)
       if refusals.is_empty() {
         expect untold.exit_code == told.exit_code
         expect untold.stdout.replace(" (premade)", "") == told.stdout.replace(" (premade)", "")
@@ -1203,85 +1004,50 @@ test "leaving out whether a food is premade is refused, or else changes no warni
 
 // The steak is cooked on the grill, and doesn't say if it's premade.
 test "a skip counts as some dish offers it, whichever dish is ordered" with scenarios {
-  with_chip_shop(() => {
+  with_files(chip_shop(), () => {
     stir_fry = `"stir-fry": {"flags": ["soy"], "modifiers": ["PAN"`
     edit_file("menu", `"NOFRY": {`, `"RAW": {"label": "raw", "skip": "grill"}, "NOFRY": {`)
-    expect allergens("order steak").exit_code == 0
+    expect run_program("order steak").exit_code == 0
 
     edit_file("menu", stir_fry, stir_fry + `, "RAW"`)
     edit_file("menu", `"wok"}`, `"wok"}, "RAW": {"skip": null}`)
-    expect allergens("order steak").exit_code == 0
+    expect run_program("order steak").exit_code == 0
 
     (before, after) = each((`{"skip": null}`, "\{}"), (`"wok"`, `"grill"`))
     edit_file("menu", before, after)
-    expect allergens("order 'fish and chips'") == refused(
+    expect run_program("order 'fish and chips'") == refused(
       `kitchen: steak is cooked on "grill", which a modifier skips, so it has to say if it's premade`
     )
   })
 }
 
 test "a kitchen can't declare milk twice, once with a zero-width space" with scenarios {
-  with_deli(() => {
+  with_files(deli(), () => {
     edit_file("kitchen", `"lupin"`, `"lupin", "milk\u200b"`)
     edit_file("kitchen", `"butter": {"allergens": ["milk"`, `"butter": {"allergens": ["milk\u200b"`)
     names = "\"milk\u{200b}\" (milk<U+200B>) and \"milk\""
-    expect allergens(each("avoid milk", "order sandwich", "compare"))
+    expect run_program(each("avoid milk", "order sandwich", "compare"))
       == refused("kitchen: the allergens {names} look the same. Spell it one way")
   })
 }
 
 test "nor can it declare an accent in two encodings" with scenarios {
-  with_deli(() => {
+  with_files(deli(), () => {
     edit_file("kitchen", `"lupin"`, `"lupin", "c\u00e9leri", "ce\u0301leri"`)
     edit_file("kitchen", `"garlic"]`, `"garlic"], "allergens": ["ce\u0301leri"]`)
     names = "\"c\u{e9}leri\" (c<U+00E9>leri) and \"ce\u{301}leri\" (ce<U+0301>leri)"
-    expect allergens(each("avoid c\u{e9}leri", "order sandwich", "compare"))
+    expect run_program(each("avoid c\u{e9}leri", "order sandwich", "compare"))
       == refused("kitchen: the allergens {names} look the same. Spell it one way")
   })
 }
 
 test "nor can it declare names that differ in capitals and spaces" with scenarios {
-  with_deli(() => {
+  with_files(deli(), () => {
     edit_file("kitchen", `"lupin"`, `"lupin", "tree nuts", "Tree  Nuts "`)
     names = `"tree nuts" and "Tree  Nuts "`
-    expect allergens("order sandwich")
+    expect run_program("order sandwich")
       == refused("kitchen: the allergens {names} look the same. Spell it one way")
   })
-}
-
-const sides_menu = """
-  \{
-    "flags": ["milk", "peanut"],
-    "modifiers": \{
-      "TOAST": \{"label": "add toast", "add": "toast"},
-      "MASH": \{"label": "add mash", "add": "mash"},
-      "DRY": \{"label": "dry toast", "remove": "butter"},
-      "SATAY": \{"label": "add satay", "add": "satay"},
-      "NONUT": \{"label": "no peanuts", "remove": "peanuts"}
-    },
-    "dishes": \{"steak": \{"flags": [], "modifiers": ["TOAST", "MASH", "DRY", "SATAY", "NONUT"]}}
-  }
-  """
-
-const sides_kitchen = """
-  \{
-    "allergens": ["milk", "peanut"],
-    "foods": \{
-      "steak": \{"allergens": []},
-      "toast": \{"premade": false, "parts": ["rice bread", "butter"]},
-      "mash": \{"premade": false, "parts": ["potato", "butter"]},
-      "satay": \{"premade": false, "parts": ["peanuts", "satay sauce"]},
-      "rice bread": \{"allergens": []},
-      "potato": \{"allergens": []},
-      "butter": \{"allergens": ["milk"]},
-      "peanuts": \{"allergens": ["peanut"]}
-    }
-  }
-  """
-
-fn with_sides(scene: fn()) {
-  files: List<(Str, [u8])> = [("menu", sides_menu), ("kitchen", sides_kitchen)]
-  scenarios.run(main, autostart: false, files: files, scene)
 }
 
 test "the cook is told to leave the butter out of each added food" with scenarios {
@@ -1294,8 +1060,8 @@ test "the cook is told to leave the butter out of each added food" with scenario
         "dry toast" took away mash > butter
 
     """
-  with_sides(() => {
-    expect allergens("order steak 'add toast' 'add mash' 'dry toast'") == CommandResult { stdout }
+  with_files(steak_and_sides(), () => {
+    expect run_program("order steak 'add toast' 'add mash' 'dry toast'") == CommandResult { stdout }
   })
 }
 
@@ -1310,9 +1076,9 @@ test "an added food's warning isn't lifted while information is missing" with sc
         "no peanuts" took away satay > peanuts
 
     """
-  with_sides(() => {
-    expect allergens("order steak 'add satay' 'no peanuts'")
+  with_files(steak_and_sides(), () => {
+    expect run_program("order steak 'add satay' 'no peanuts'")
       == CommandResult { exit_code: 1, stdout }
-    expect allergens("compare --differences").stdout.contains(stdout)
+    expect run_program("compare --differences").stdout.contains(stdout)
   })
 }
