@@ -12,7 +12,7 @@ test "a warning that the old routine wrongly removed is restored" {
   expect comparison.last_flipped_by("egg") is none
 }
 
-test "each other verdict on a complete dish" {
+test "a complete order's warnings can be kept, added, missed, removed, dropped or absent" {
   history: History = [["egg", "sesame", "soy"], ["sesame", "soy"], ["sesame", "soy", "tree nuts"]]
   comparison = compared("chicken sandwich", [no("garlic sauce"), extra("pesto")], history)
   expect comparison.is_complete()

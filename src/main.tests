@@ -84,7 +84,7 @@ test "an order that isn't on the menu gets no answer" with scenarios {
   })
 }
 
-test "a bad file is named" with scenarios {
+test "a file that's missing or wrong is refused by name" with scenarios {
   with_files(diner(), () => {
     scenarios.write_file("empty", "\{}")
     scenarios.write_file("bare", `{"allergens": ["milk"], "foods": {}}`)
@@ -256,7 +256,7 @@ fn override_well_done(fields: Str) {
   edit_file("menu", `"WDONE"]`, `"WDONE"], "overrides": {"WDONE": ` + fields + "}")
 }
 
-test "compare finds just the orders with that modifier incomplete" with scenarios {
+test "compare calls just the orders with an undescribed modifier incomplete" with scenarios {
   stdout = """
     steak plate + add shrimp
       old: gluten, milk
@@ -526,7 +526,7 @@ test "allergens are keyed in loosely, and a no says where they come from" with s
   })
 }
 
-test "the sauce comes off so that the guest's own removal works" with scenarios {
+test "avoid takes a sauce off so that the guest's own removal works" with scenarios {
   stdout = """
     chicken sandwich + no butter + no sauce + gluten-free bun: yes
       new: egg, milk
@@ -876,7 +876,7 @@ test "avoid gives no answer for dairy if the recipes say milk" with scenarios {
   })
 }
 
-test "other allergens and other commands are still answered then" with scenarios {
+test "a menu's stray dairy flag doesn't stop other allergens or other commands" with scenarios {
   stdout = """
     sandwich + no cheese + no sauce: yes
       new: gluten
@@ -1031,7 +1031,7 @@ test "a kitchen can't declare milk twice, once with a zero-width space" with sce
   })
 }
 
-test "nor can it declare an accent in two encodings" with scenarios {
+test "a kitchen can't declare one accented name in two encodings" with scenarios {
   with_files(deli(), () => {
     edit_file("kitchen", `"lupin"`, `"lupin", "c\u00e9leri", "ce\u0301leri"`)
     edit_file("kitchen", `"garlic"]`, `"garlic"], "allergens": ["ce\u0301leri"]`)
@@ -1041,7 +1041,7 @@ test "nor can it declare an accent in two encodings" with scenarios {
   })
 }
 
-test "nor can it declare names that differ in capitals and spaces" with scenarios {
+test "a kitchen can't declare names that differ only in capitals and spaces" with scenarios {
   with_files(deli(), () => {
     edit_file("kitchen", `"lupin"`, `"lupin", "tree nuts", "Tree  Nuts "`)
     names = `"tree nuts" and "Tree  Nuts "`

@@ -28,7 +28,7 @@ test "each premade sauce that holds the food is named" {
     == [:in_premade("hollandaise"), :in_premade("gravy")]
 }
 
-test "the other snags" {
+test "a food that's added back, is the dish itself or isn't in the order is a snag" {
   expect obstacles("chicken sandwich", [no("cheddar"), extra("cheddar")])
     == [:in_addition("cheddar")]
   expect obstacles("fries", [no("fries")]) == [:is_the_dish]

@@ -78,7 +78,7 @@ test "a warning that only the plain dish had is still shown while information is
     """
 }
 
-test "so is one that only the old routine had, even for just one modifier" {
+test "an old flag that was set for just one modifier is still shown while information is missing" {
   history: History = [["soy"], ["egg", "soy"], ["soy"]]
   expect described("chili crisp", [extra("rice"), no("yolk")], history) == """
     chili crisp + add rice + no yolk

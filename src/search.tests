@@ -80,7 +80,7 @@ test "the search finds what trying every choice does" (seed: u64) {
   expect_best_of_every_choice(edit rng, kitchen, offered)
 }
 
-test "it does with shared equipment and skips too" (seed: u64) {
+test "with shared equipment and skips, the search finds what trying every choice does" (seed: u64) {
   var rng = random.new(seed)
   var kitchen = random_kitchen(edit rng)
 
