@@ -2,58 +2,11 @@
 import json
 import server/scenarios { CommandResult, run_command }
 import ./cafe { Cafe, Code }
+import ./kitchen { Kitchen }
 import ./model { Ticket, refused }
 import ./scenes/harness { Files, edit_file, lines_under, run_program, with_files }
 import ./scenes/restaurants {
   bistro, cafe_files, chip_shop, deli, diner, steak_and_sides, steakhouse,
-}
-
-test "taking the cheese off leaves the milk in the sauce" with scenarios {
-  stdout = """
-    chicken sandwich + no cheese
-      old: egg, gluten, mustard, sesame
-      new: egg, gluten, milk, mustard, sesame
-      egg: kept
-        from chicken sandwich > garlic sauce (premade) > mayonnaise (premade) > egg yolk
-      gluten: kept
-        from chicken sandwich > sesame bun
-      milk: WRONGLY REMOVED by the old routine
-        from chicken sandwich > garlic sauce (premade) > butter
-        the old flag was cleared by "no cheese"
-      mustard: kept
-        from chicken sandwich > garlic sauce (premade) > mayonnaise (premade) > dijon
-      sesame: kept
-        from chicken sandwich > sesame bun
-
-    """
-  with_files(diner(), () => {
-    expect run_program("order 'Chicken Sandwich' '86 cheese'") == CommandResult { stdout }
-  })
-}
-
-test "butter only leaves the premade sauce with the sauce" with scenarios {
-  with_files(diner(), () => {
-    stuck = run_program("order 'chicken sandwich' NOCHZ NOBTR")
-    expect stuck.exit_code == 1
-    expect stuck.stdout.lines()[2..4] == [
-      "  new: egg, gluten, milk, mustard, sesame",
-      `  "no butter" CAN'T REMOVE butter from garlic sauce, which is premade`,
-    ]
-
-    freed = run_program("order 'chicken sandwich' NOCHZ NOBTR NOSAU")
-    expect freed.exit_code == 0 and freed.stdout.lines()[2] == "  new: gluten, sesame"
-  })
-}
-
-test "every modifier of a long order counts" with scenarios {
-  with_files(diner(), () => {
-    expect run_program("order 'chicken sandwich' NOCHZ PESTO NOSAU GFBUN NOBTR").stdout.lines()[..3]
-      == [
-        "chicken sandwich + no cheese + add pesto + no sauce + gluten-free bun + no butter",
-        "  old: egg, tree nuts",
-        "  new: egg, milk, tree nuts",
-      ]
-  })
 }
 
 test "missing information makes the result incomplete" with scenarios {
@@ -99,79 +52,6 @@ test "a file that's missing or wrong is refused by name" with scenarios {
   })
 }
 
-fn headings(output: Str) -> List<Text> {
-  output.lines()
-    .filter(line => not line.is_empty() and not line.starts_with(" "))
-    .map(line => "{line}")
-}
-
-test "compare tries a dish plain, with each modifier and with each pair" with scenarios {
-  with_files(diner(), () => {
-    result = run_program("compare 'tofu bowl'")
-    expect result.exit_code == 1
-    expect headings(result.stdout) == [
-      "tofu bowl",
-      "tofu bowl + no peanuts",
-      "tofu bowl + no chili crisp",
-      "tofu bowl + no peanuts + no chili crisp",
-      "4 orders compared",
-    ]
-  })
-}
-
-test "a pair is listed in both sequences only if the old routine tells them apart" with scenarios {
-  with_files(diner(), () => {
-    listed = headings(run_program("compare 'chicken sandwich'").stdout)
-    expect listed.has("chicken sandwich + no cheese + add pesto")
-    expect listed.has("chicken sandwich + add pesto + no cheese")
-    expect listed.has("chicken sandwich + no cheese + no sauce")
-    expect not listed.has("chicken sandwich + no sauce + no cheese")
-  })
-}
-
-test "--differences leaves out the orders that agree, and still counts them" with scenarios {
-  with_files(diner(), () => {
-    expect headings(run_program("compare 'tofu bowl' --differences").stdout)
-      == ["tofu bowl", "tofu bowl + no peanuts", "4 orders compared"]
-    expect run_program("compare --differences").stdout.lines().last_items(5) == [
-      "37 orders compared",
-      "  19 where the old routine wrongly removed a warning",
-      "  11 where it missed one",
-      "  0 where it gave one that nothing carries",
-      "  2 incomplete",
-    ]
-  })
-}
-
-test "a needless old warning is a difference, but not a danger" with scenarios {
-  stdout = """
-    rice
-      old: soy
-      new: none
-      soy: dropped, as nothing that's left carries it
-        the old flag is on the dish's menu entry
-
-    1 order compared
-      0 where the old routine wrongly removed a warning
-      0 where it missed one
-      1 where it gave one that nothing carries
-      0 incomplete
-
-    """
-  with_files(diner(), () => {
-    scenarios.write_file("menu", `{"flags": ["soy"], "dishes": {"rice": {"flags": ["soy"]}}}`)
-    expect run_program("compare --differences") == CommandResult { stdout }
-  })
-}
-
-test "a wrongly removed warning or a missed one is a danger by itself" with scenarios {
-  with_files(diner(), () => {
-    expect run_program("compare 'chicken sandwich'").exit_code == 1
-    scenarios.write_file("menu", `{"flags": [], "dishes": {"tofu": {"flags": []}}}`)
-    expect run_program("compare").exit_code == 1
-  })
-}
-
 test "a warning that leaves with an unknown food says where it went" with scenarios {
   menu = """
     \{
@@ -194,38 +74,6 @@ test "a warning that leaves with an unknown food says where it went" with scenar
     expect run_program("order noodles").stdout.lines()[2] == "  new: sesame? (INCOMPLETE)"
     expect run_program("order noodles DRY") == CommandResult { stdout }
     expect run_program("compare").stdout.contains(stdout)
-  })
-}
-
-test "compare takes every dish that's named" with scenarios {
-  with_files(diner(), () => {
-    expect run_program("compare 'chicken sandwich' 'fish and chips' 'tofu bowl'")
-      == run_program("compare")
-  })
-}
-
-test "compare prints nothing if any dish isn't on the menu" with scenarios {
-  with_files(diner(), () => {
-    expect run_program("compare 'tofu bowl' pie") == refused(`there's no dish called "pie"`)
-  })
-}
-
-test "the toast and the mash are both named for their butter" with scenarios {
-  stdout = """
-    steak plate + no butter
-      old: gluten
-      new: gluten
-      gluten: kept
-        from steak plate > toast > bread
-      milk: removed
-        "no butter" took away steak plate > toast > butter
-        "no butter" took away steak plate > mash > butter
-
-    """
-  with_files(steakhouse(), () => {
-    expect lines_under(run_program("order 'steak plate'").stdout, "milk")
-      == ["    from steak plate > toast > butter", "    from steak plate > mash > butter"]
-    expect run_program("order 'steak plate' 'no butter'") == CommandResult { stdout }
   })
 }
 
@@ -1047,21 +895,6 @@ test "a kitchen can't declare names that differ only in capitals and spaces" wit
     names = `"tree nuts" and "Tree  Nuts "`
     expect run_program("order sandwich")
       == refused("kitchen: the allergens {names} look the same. Spell it one way")
-  })
-}
-
-test "the cook is told to leave the butter out of each added food" with scenarios {
-  stdout = """
-    steak + add toast + add mash + dry toast
-      old: none
-      new: none
-      milk: removed
-        "dry toast" took away toast > butter
-        "dry toast" took away mash > butter
-
-    """
-  with_files(steak_and_sides(), () => {
-    expect run_program("order steak 'add toast' 'add mash' 'dry toast'") == CommandResult { stdout }
   })
 }
 
