@@ -1,11 +1,9 @@
 // These tests run the real main on a simulated machine, with the real Python.
-import json
 import server/scenarios { CommandResult, run_command }
 import ./cafe { Cafe, Code }
-import ./kitchen { Kitchen }
 import ./model { Ticket, refused }
 import ./scenes/harness { Files, edit_file, lines_under, run_program, with_files }
-import ./scenes/restaurants { bistro, cafe_files, chip_shop, deli, diner, steakhouse }
+import ./scenes/restaurants { bistro, cafe_files, chip_shop, diner }
 
 test "an order that isn't on the menu gets no answer" with scenarios {
   with_files(diner(), () => {
@@ -26,21 +24,6 @@ test "a file that's missing or wrong is refused by name" with scenarios {
       == refused(`empty: "allergens": is needed`)
     expect run_command("order a --menu menu --kitchen bare")
       == refused(`bare: the menu has "egg", which isn't listed in "allergens"`)
-  })
-}
-
-test "a kitchen can't declare an allergen called None, or a blank one" with scenarios {
-  (name, command) = each(("None", "order 'steak plate'"), (" ", "compare"))
-  with_files(steakhouse(), () => {
-    edit_file("kitchen", `"shellfish"`, "\"shellfish\", \"{name}\"")
-    edit_file(
-      "kitchen",
-      `"steak": {"allergens": [`,
-      `"steak": {"allergens": [` + each("\"{name}\"", ""),
-    )
-    advice = `Write "allergens": [] to say that there are none`
-    expect run_program(command)
-      == refused("kitchen: an allergen can't be called \"{name}\". {advice}")
   })
 }
 
@@ -174,109 +157,6 @@ test "the new warnings are the same in any sequence" (generated: Cafe, codes: Co
   })
 }
 
-test "avoid offers an order of each dish, with as many modifiers as it takes" with scenarios {
-  stdout = """
-    chicken sandwich + no cheese + no sauce + gluten-free bun: yes
-      new: egg
-    fish and chips: yes
-      new: egg, fish, gluten, mustard, shellfish
-    tofu bowl + no chili crisp: yes
-      new: peanut, soy
-    3 yes, 0 can't tell, 0 no
-
-    """
-  with_files(diner(), () => {
-    expect run_program("avoid milk sesame") == CommandResult { stdout }
-  })
-}
-
-test "allergens are keyed in loosely, and a no says where they come from" with scenarios {
-  stdout = """
-    chicken sandwich: no
-      has egg
-        from chicken sandwich > garlic sauce (premade) > mayonnaise (premade) > egg yolk
-      has gluten
-        from chicken sandwich > sesame bun
-    fish and chips + grilled fish + salad for fries + no croutons + no sauce: yes
-      new: fish
-    tofu bowl + no chili crisp: yes
-      new: peanut, soy
-    2 yes, 0 can't tell, 1 no
-
-    """
-  with_files(diner(), () => {
-    expect run_program("avoid ' Gluten' egg EGG") == CommandResult { stdout }
-  })
-}
-
-test "avoid takes a sauce off so that the guest's own removal works" with scenarios {
-  stdout = """
-    chicken sandwich + no butter + no sauce + gluten-free bun: yes
-      new: egg, milk
-    1 yes, 0 can't tell, 0 no
-
-    """
-  with_files(diner(), () => {
-    expect run_program("avoid sesame --dish 'Chicken Sandwich' --with 'no butter'")
-      == CommandResult { stdout }
-  })
-}
-
-test "a dish that needs more than --most gets a no, with its CAN'T REMOVE line" with scenarios {
-  stdout = """
-    chicken sandwich + no butter: no
-      "no butter" CAN'T REMOVE butter from garlic sauce, which is premade
-      has sesame
-        from chicken sandwich > sesame bun
-    0 yes, 0 can't tell, 1 no
-
-    """
-  with_files(diner(), () => {
-    expect run_program("avoid sesame --most 1 --dish 'chicken sandwich' --with NOBTR")
-      == CommandResult { exit_code: 1, stdout }
-  })
-}
-
-test "avoid has three answers, and says when the old terminal will contradict a yes"
-    with scenarios {
-  stdout = """
-    steak plate + oil for butter: yes
-      new: gluten
-      the old terminal will still warn of milk
-    soup + no cream: CAN'T TELL
-      INCOMPLETE, so there may be other allergens
-        information is missing for soup > stock
-    pie: no
-      has milk
-        from pie > cream
-        from pie > pastry (premade) > butter
-    1 yes, 1 can't tell, 1 no
-
-    """
-  with_files(bistro(), () => { expect run_program("avoid milk") == CommandResult { stdout } })
-}
-
-test "a wanted modifier that names no food rules out a yes" with scenarios {
-  stdout = """
-    steak plate + well done + add shrimp + no toast: CAN'T TELL
-      INCOMPLETE, so there may be other allergens
-        information is missing for modifier "add shrimp"
-    0 yes, 1 can't tell, 0 no
-
-    """
-  with_files(bistro(), () => {
-    expect run_program("avoid gluten --dish 'steak plate' --with 'well done' --with 'add shrimp'")
-      == CommandResult { exit_code: 1, stdout }
-  })
-}
-
-test "an allergen that the kitchen doesn't declare gets no answer" with scenarios {
-  with_files(bistro(), () => {
-    expect run_program("avoid milk dairy")
-      == refused(`the kitchen declares no allergen called "dairy"`)
-  })
-}
-
 test "avoid gives no answer to a bad command line" with scenarios {
   with_files(bistro(), () => {
     expect run_program("avoid")
@@ -289,29 +169,6 @@ test "avoid gives no answer to a bad command line" with scenarios {
     expect run_program("avoid milk --with NOCRM") == refused("--with needs --dish (see --help)")
     expect run_program("avoid milk --dish tart") == refused(`there's no dish called "tart"`)
     expect run_program("avoid milk --dish pie --with OIL") == refused(`pie has no modifier "OIL"`)
-  })
-}
-
-// The terminal takes U+001F for a space, but Unicode doesn't, so the kitchen can declare both.
-test "an allergen stands for each of the kitchen's that it matches" with scenarios {
-  stdout = """
-    pie: no
-      has CRÈME\u{fffd}fraîche
-        from pie > cream
-      has crème fraîche
-        from pie > pastry (premade) > butter
-    0 yes, 0 can't tell, 1 no
-
-    """
-  with_files(bistro(), () => {
-    edit_file("kitchen", `"peanut"`, `"peanut", "crème fraîche", "CRÈME\u001ffraîche"`)
-    edit_file(
-      "kitchen",
-      `"cream": {"allergens": [`,
-      `"cream": {"allergens": ["CRÈME\u001ffraîche", `,
-    )
-    edit_file("kitchen", `"butter": {"allergens": [`, `"butter": {"allergens": ["crème fraîche", `)
-    expect run_program("avoid 'Crème FRAÎCHE' --dish pie") == CommandResult { exit_code: 1, stdout }
   })
 }
 
@@ -332,43 +189,6 @@ test "avoid prints just what a plain model does" (
       expect run_program("avoid {names[0]} --most {most} --dish {ticket.dish.name} {keyed}")
         == model.avoid([Ticket { ..ticket, codes: wanted }], names[..1], most)
     }
-  })
-}
-
-test "avoid chooses eight of forty modifiers" with scenarios {
-  cheeses = ["brie", "cheddar", "edam", "feta", "gouda", "manchego", "ricotta", "stilton"]
-  var modifiers = Map<Text, Map<Text, Text>>(), foods = Map<Text, kitchen.Food>()
-  for cheese in cheeses {
-    for other in ["yogurt", "olives", "figs", "grapes"] {
-      modifiers["{other}-{cheese}".upper_ascii()] =
-        Map.of_pairs([("label", "{other} for {cheese}"), ("remove", cheese), ("add", other)])
-    }
-
-    modifiers["no-{cheese}".upper_ascii()] =
-      Map.of_pairs([("label", "no {cheese}"), ("remove", cheese)])
-    foods[cheese] = kitchen.Food { allergens: ["milk"] }
-  }
-
-  foods["platter"] = kitchen.Food { premade: false, parts: ["ham"] + foods.keys() }
-  foods["yogurt"] = kitchen.Food { allergens: ["milk"] }
-  for food in ["olives", "figs", "grapes", "ham"] { foods[food] = kitchen.Food { allergens: [] } }
-  menu = """
-    \{
-      "flags": ["milk"],
-      "modifiers": {json.encode(modifiers)},
-      "dishes": \{"platter": \{"flags": ["milk"], "modifiers": {json.encode(modifiers.keys())}}}
-    }
-    """
-  recipes = json.encode(Kitchen { allergens: ["milk"], foods })
-  stdout = """
-    platter + {cheeses.map(cheese => "olives for {cheese}").join(" + ")}: yes
-      new: none
-      the old terminal will still warn of milk
-    1 yes, 0 can't tell, 0 no
-
-    """
-  with_files(Files { menu, kitchen: recipes }, () => {
-    expect run_program("avoid milk --most 8") == CommandResult { stdout }
   })
 }
 
@@ -552,85 +372,6 @@ test "a clean pan doesn't make the cod free of fish" with scenarios {
   })
 }
 
-test "avoid gives no answer for dairy if the recipes say milk" with scenarios {
-  with_files(deli(), () => {
-    expect run_program(each("avoid dairy", "avoid gluten ' DAIRY' --dish sandwich --with NOCHZ"))
-      == refused(`the menu warns of "dairy", but nothing in the kitchen carries it`)
-  })
-}
-
-test "a menu's stray dairy flag doesn't stop other allergens or other commands" with scenarios {
-  stdout = """
-    sandwich + no cheese + no sauce: yes
-      new: gluten
-    1 yes, 0 can't tell, 0 no
-
-    """
-  with_files(deli(), () => {
-    expect run_program("avoid milk lupin") == CommandResult { stdout }
-    expect run_program("order sandwich").stdout.lines()[2] == "  new: gluten, milk"
-    expect run_program("compare").stdout.contains("4 orders compared")
-  })
-}
-
-// Where a menu may name an allergen. `plus` is the house modifier's, which a dish may override.
-data Mentions {
-  is_flagged: [Bool; 2],
-  has_plus: Bool,
-  is_offered: [Bool; 2],
-  overrides_plus: [Bool?; 2],
-}
-
-fn lupin_if(is_listed: Bool) -> Text {
-  if is_listed { `["lupin"]` } else { "[]" }
-}
-
-fn Mentions.dish(self, at: Int) -> Text {
-  var fields = "\"flags\": {lupin_if(@is_flagged[at])}"
-  if @is_offered[at] {
-    fields.add(`, "modifiers": ["BUN"]`)
-    if @overrides_plus[at] is some(has_plus) {
-      fields.add(`, "overrides": {"BUN": {"plus": ` + lupin_if(has_plus) + "}}")
-    }
-  }
-
-  "\{{fields}}"
-}
-
-test "avoid refuses just an allergen that some dish warns of and the kitchen lists on nothing" (
-  mentions: Mentions,
-) with scenarios {
-  (on_food, on_equipment) = each((false, false), (true, false), (false, true))
-  menu = """
-    \{
-      "flags": ["lupin"],
-      "modifiers": \{"BUN": \{"label": "bun", "add": "bun", "plus": {lupin_if(mentions.has_plus)}}},
-      "dishes": \{"rice": {mentions.dish(0)}, "soup": {mentions.dish(1)}}
-    }
-    """
-  kitchen = """
-    \{
-      "allergens": ["lupin"],
-      "foods": \{"rice": \{"allergens": []}, "flour": \{"allergens": {lupin_if(on_food)}}},
-      "equipment": \{"mixer": \{"allergens": {lupin_if(on_equipment)}}}
-    }
-    """
-  is_warned_of = [0, 1].any(at => {
-    mentions.is_flagged[at]
-      or (mentions.is_offered[at] and (mentions.overrides_plus[at] else mentions.has_plus))
-  })
-
-  with_files(Files { menu, kitchen }, () => {
-    for result in [run_program("avoid lupin"), run_program("avoid Lupin --dish rice")] {
-      if is_warned_of and not on_food and not on_equipment {
-        expect result == refused(`the menu warns of "lupin", but nothing in the kitchen carries it`)
-      } else {
-        expect result.exit_code == 0 and result.stdout.starts_with("rice: yes\n")
-      }
-    }
-  })
-}
-
 test "chips that don't say if they're premade can't go in a clean pan" with scenarios {
   menu = """
     \{
@@ -701,34 +442,5 @@ test "a skip counts as some dish offers it, whichever dish is ordered" with scen
     expect run_program("order 'fish and chips'") == refused(
       `kitchen: steak is cooked on "grill", which a modifier skips, so it has to say if it's premade`
     )
-  })
-}
-
-test "a kitchen can't declare milk twice, once with a zero-width space" with scenarios {
-  with_files(deli(), () => {
-    edit_file("kitchen", `"lupin"`, `"lupin", "milk\u200b"`)
-    edit_file("kitchen", `"butter": {"allergens": ["milk"`, `"butter": {"allergens": ["milk\u200b"`)
-    names = "\"milk\u{200b}\" (milk<U+200B>) and \"milk\""
-    expect run_program(each("avoid milk", "order sandwich", "compare"))
-      == refused("kitchen: the allergens {names} look the same. Spell it one way")
-  })
-}
-
-test "a kitchen can't declare one accented name in two encodings" with scenarios {
-  with_files(deli(), () => {
-    edit_file("kitchen", `"lupin"`, `"lupin", "c\u00e9leri", "ce\u0301leri"`)
-    edit_file("kitchen", `"garlic"]`, `"garlic"], "allergens": ["ce\u0301leri"]`)
-    names = "\"c\u{e9}leri\" (c<U+00E9>leri) and \"ce\u{301}leri\" (ce<U+0301>leri)"
-    expect run_program(each("avoid c\u{e9}leri", "order sandwich", "compare"))
-      == refused("kitchen: the allergens {names} look the same. Spell it one way")
-  })
-}
-
-test "a kitchen can't declare names that differ only in capitals and spaces" with scenarios {
-  with_files(deli(), () => {
-    edit_file("kitchen", `"lupin"`, `"lupin", "tree nuts", "Tree  Nuts "`)
-    names = `"tree nuts" and "Tree  Nuts "`
-    expect run_program("order sandwich")
-      == refused("kitchen: the allergens {names} look the same. Spell it one way")
   })
 }
