@@ -2,7 +2,7 @@
 import server/scenarios { CommandResult }
 import ../model { refused }
 import ./harness { run_program, with_files }
-import ./restaurants { diner }
+import ./restaurants { canteen, diner }
 
 fn headings(output: Str) -> List<Text> {
   output.lines()
@@ -31,6 +31,47 @@ test "a pair is listed in both sequences only if the old routine tells them apar
     expect listed.has("chicken sandwich + add pesto + no cheese")
     expect listed.has("chicken sandwich + no cheese + no sauce")
     expect not listed.has("chicken sandwich + no sauce + no cheese")
+  })
+}
+
+test "a removal that's meant for the dish leaves an added food alone" with scenarios {
+  stdout = """
+    toast
+      old: gluten, milk
+      new: gluten, milk
+
+    toast + no butter
+      old: gluten
+      new: gluten
+      milk: removed
+        "no butter" took away toast > butter
+
+    toast + add mash
+      old: gluten, milk
+      new: gluten, milk
+
+    toast + no butter + add mash
+      old: gluten, milk
+      new: gluten, milk
+      "no butter" CAN'T REMOVE butter, as the order also adds mash
+
+    toast + add mash + no butter
+      old: gluten
+      new: gluten, milk
+      "no butter" CAN'T REMOVE butter, as the order also adds mash
+      milk: WRONGLY REMOVED by the old routine
+        from mash > butter
+        the old flag was cleared by "no butter"
+
+    5 orders compared
+      1 where the old routine wrongly removed a warning
+      0 where it missed one
+      0 where it gave one that nothing carries
+      0 incomplete
+
+    """
+  with_files(canteen(), () => {
+    expect run_program("compare toast") == CommandResult { exit_code: 1, stdout }
   })
 }
 

@@ -2,7 +2,7 @@
 import server/scenarios { CommandResult }
 import ../model { refused }
 import ./harness { Files, edit_file, run_program, with_files }
-import ./restaurants { diner, steak_and_sides, steakhouse }
+import ./restaurants { canteen, diner, steak_and_sides, steakhouse }
 
 fn mark_well_done() {
   edit_file("menu", `"well done"`, `"well done", "changes_no_food": true`)
@@ -30,6 +30,21 @@ test "missing information makes the result incomplete" with scenarios {
   with_files(diner(), () => {
     expect run_program("order 'tofu bowl' NONUT") == CommandResult { exit_code: 1, stdout }
     expect run_program("order 'tofu bowl' NONUT mild").exit_code == 0
+  })
+}
+
+test "a dish with no recipe has allergens that aren't known" with scenarios {
+  stdout = """
+    special + no cheese
+      old: none
+      new: not known (INCOMPLETE)
+      "no cheese" finds no cheddar to remove
+      INCOMPLETE, so there may be other allergens
+        information is missing for special
+
+    """
+  with_files(canteen(), () => {
+    expect run_program("order special NOCHZ") == CommandResult { exit_code: 1, stdout }
   })
 }
 
@@ -73,6 +88,32 @@ test "a warning that leaves with an unknown food says where it went" with scenar
     expect run_program("order noodles").stdout.lines()[2] == "  new: sesame? (INCOMPLETE)"
     expect run_program("order noodles DRY") == CommandResult { stdout }
     expect run_program("compare").stdout.contains(stdout)
+  })
+}
+
+test "a dish's warning that's only in doubt leaves with its unknown sauce" with scenarios {
+  stdout = """
+    satay + no sauce
+      old: none
+      new: none
+      peanut: removed
+        "no sauce" took away satay > satay sauce, whose information is missing
+
+    """
+  with_files(canteen(), () => {
+    expect run_program("order satay DRY") == CommandResult { stdout }
+  })
+}
+
+test "an added food brings just the allergens that the kitchen gives it" with scenarios {
+  stdout = """
+    rice + add satay + no sauce
+      old: none
+      new: none
+
+    """
+  with_files(canteen(), () => {
+    expect run_program("order rice SATAY DRY") == CommandResult { stdout }
   })
 }
 

@@ -1,7 +1,7 @@
 // What `order` says of removals, additions and substitutes.
 import server/scenarios { CommandResult }
 import ./harness { lines_under, run_program, with_files }
-import ./restaurants { diner, steak_and_sides, steakhouse }
+import ./restaurants { canteen, diner, steak_and_sides, steakhouse }
 
 test "taking the cheese off leaves the milk in the sauce" with scenarios {
   stdout = """
@@ -37,6 +37,24 @@ test "butter only leaves the premade sauce with the sauce" with scenarios {
 
     freed = run_program("order 'chicken sandwich' NOCHZ NOBTR NOSAU")
     expect freed.exit_code == 0 and freed.stdout.lines()[2] == "  new: gluten, sesame"
+  })
+}
+
+test "the modifier that cleared an old flag is named, and not a later one" with scenarios {
+  stdout = """
+    sandwich + no cheese + no butter
+      old: gluten
+      new: gluten, milk
+      "no butter" CAN'T REMOVE butter from garlic sauce, which is premade
+      gluten: kept
+        from sandwich > bread
+      milk: WRONGLY REMOVED by the old routine
+        from sandwich > garlic sauce (premade) > butter
+        the old flag was cleared by "no cheese"
+
+    """
+  with_files(canteen(), () => {
+    expect run_program("order sandwich NOCHZ NOBTR") == CommandResult { exit_code: 1, stdout }
   })
 }
 
@@ -82,5 +100,36 @@ test "the cook is told to leave the butter out of each added food" with scenario
     """
   with_files(steak_and_sides(), () => {
     expect run_program("order steak 'add toast' 'add mash' 'dry toast'") == CommandResult { stdout }
+  })
+}
+
+test "a substitute keeps its own butter, with no CAN'T REMOVE line" with scenarios {
+  stdout = """
+    mash + herb butter
+      old: milk
+      new: milk
+      milk: kept
+        from herb butter > butter
+
+    """
+  with_files(canteen(), () => {
+    expect run_program("order mash HERB") == CommandResult { stdout }
+  })
+}
+
+test "an old flag that nothing carries is dropped, and says what set it" with scenarios {
+  stdout = """
+    tofu bowl + no tofu + add parsley
+      old: sesame, soy
+      new: none
+      sesame: dropped, as nothing that's left carries it
+        the old flag was set by "add parsley"
+      soy: dropped, as nothing that's left carries it
+        "no tofu" took away tofu bowl > tofu
+        the old flag is on the dish's menu entry
+
+    """
+  with_files(canteen(), () => {
+    expect run_program("order 'tofu bowl' NOTOFU GREEN") == CommandResult { stdout }
   })
 }

@@ -206,3 +206,63 @@ pub fn steak_and_sides() -> Files {
     """
   Files { menu, kitchen }
 }
+
+// Each of its small dishes shows one rule. The special and the satay sauce have no entry.
+pub fn canteen() -> Files {
+  menu = """
+    \{
+      "flags": ["gluten", "milk", "peanut", "sesame", "soy"],
+      "modifiers": \{
+        "NOCHZ": \{"label": "no cheese", "remove": "cheddar", "minus": ["milk"]},
+        "NOBTR": \{"label": "no butter", "remove": "butter", "minus": ["milk"]},
+        "MASH": \{"label": "add mash", "add": "mash", "plus": ["milk"]},
+        "HERB": \{"label": "herb butter", "remove": "butter", "add": "herb butter"},
+        "NOTOFU": \{"label": "no tofu", "remove": "tofu"},
+        "GREEN": \{"label": "add parsley", "add": "parsley", "plus": ["sesame"]},
+        "PAN": \{"label": "clean pan", "skip": "fryer", "changes_no_food": true},
+        "SATAY": \{"label": "add satay", "add": "satay", "plus": ["peanut"]},
+        "DRY": \{"label": "no sauce", "remove": "satay sauce", "minus": ["peanut"]}
+      },
+      "dishes": \{
+        "sandwich": \{"flags": ["gluten", "milk"], "modifiers": ["NOCHZ", "NOBTR"]},
+        "toast": \{"flags": ["gluten", "milk"], "modifiers": ["NOBTR", "MASH"]},
+        "mash": \{"flags": ["milk"], "modifiers": ["HERB"]},
+        "tofu bowl": \{"flags": ["soy"], "modifiers": ["NOTOFU", "GREEN"]},
+        "satay": \{"flags": ["peanut"], "modifiers": ["DRY"]},
+        "special": \{"flags": [], "modifiers": ["NOCHZ"]},
+        "basket": \{"flags": [], "modifiers": ["PAN"]},
+        "rice": \{"flags": [], "modifiers": ["SATAY", "DRY"]}
+      }
+    }
+    """
+  kitchen = """
+    \{
+      "allergens": ["gluten", "milk", "peanut", "sesame", "shellfish", "soy"],
+      "equipment": \{"fryer": \{"allergens": ["shellfish"]}},
+      "foods": \{
+        "sandwich": \{"premade": false, "parts": ["bread", "cheddar", "garlic sauce"]},
+        "garlic sauce": \{"premade": true, "parts": ["butter", "garlic"]},
+        "toast": \{"premade": false, "parts": ["bread", "butter"]},
+        "mash": \{"premade": false, "parts": ["potato", "butter"]},
+        "herb butter": \{"premade": false, "parts": ["butter", "parsley"]},
+        "tofu bowl": \{"premade": false, "parts": ["rice", "tofu"]},
+        "satay": \{"premade": false, "parts": ["chicken", "satay sauce"]},
+        "basket": \{"premade": false, "parts": ["fries", "crisps", "onion dip"]},
+        "fries": \{"premade": false, "parts": ["potato"], "equipment": ["fryer"]},
+        "crisps": \{"allergens": [], "premade": true, "equipment": ["fryer"]},
+        "onion dip": \{"premade": true, "parts": ["fried onion"]},
+        "fried onion": \{"allergens": [], "premade": false, "equipment": ["fryer"]},
+        "bread": \{"allergens": ["gluten"]},
+        "cheddar": \{"allergens": ["milk"]},
+        "butter": \{"allergens": ["milk"]},
+        "tofu": \{"allergens": ["soy"]},
+        "garlic": \{"allergens": []},
+        "potato": \{"allergens": []},
+        "parsley": \{"allergens": []},
+        "rice": \{"allergens": []},
+        "chicken": \{"allergens": []}
+      }
+    }
+    """
+  Files { menu, kitchen }
+}

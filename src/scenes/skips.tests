@@ -2,7 +2,7 @@
 import server/scenarios { CommandResult }
 import ../model { refused }
 import ./harness { Files, edit_file, lines_under, run_program, with_files }
-import ./restaurants { chip_shop }
+import ./restaurants { canteen, chip_shop }
 
 test "a clean pan takes away the fryer's allergens, and leaves the food's own" with scenarios {
   stdout = """
@@ -181,6 +181,21 @@ test "a clean pan comes too late for a premade food, and for what's in one" with
     expect result.stdout.lines()[2] == "  new: egg, fish, gluten, shellfish"
     expect lines_under(result.stdout, "shellfish")
       == ["    from fish and chips > tartar sauce (premade){below} > shared fryer"]
+  })
+}
+
+test "a clean pan spares the fries, but not the premade foods beside them" with scenarios {
+  stdout = """
+    basket + clean pan
+      old: none
+      new: shellfish
+      shellfish: MISSED by the old routine
+        from basket > crisps (premade) > shared fryer
+        from basket > onion dip (premade) > fried onion > shared fryer
+
+    """
+  with_files(canteen(), () => {
+    expect run_program("order basket PAN") == CommandResult { stdout }
   })
 }
 
