@@ -61,7 +61,7 @@ pub type Comparison {
 pub fn Comparison.of(kitchen: Kitchen, order: Order, history: History) -> Comparison {
   // The old flags have no say in what's found.
   claim result.sources == sources_in(kitchen, order.helpings(kitchen))
-  claim result.plain_sources == sources_in(kitchen, Order { dish: order.dish }.helpings(kitchen))
+  claim result.plain_sources == sources_in(kitchen, [Helping.whole(order.dish)])
   claim result.addition_sources == sources_in(kitchen, order.whole_additions())
   claim result.order == order and result.history == history
   claim result.helpings == order.helpings(kitchen)
@@ -73,7 +73,7 @@ pub fn Comparison.of(kitchen: Kitchen, order: Order, history: History) -> Compar
     history,
     helpings,
     sources,
-    plain_sources: sources_in(kitchen, Order { dish: order.dish }.helpings(kitchen)),
+    plain_sources: sources_in(kitchen, [Helping.whole(order.dish)]),
     addition_sources: sources_in(kitchen, order.whole_additions()),
   }
 }
@@ -177,7 +177,7 @@ pub proof fn change_is_reported(
 pub proof fn addition_is_reported(kitchen: Kitchen, found: Comparison, source: Source) {
   require found == Comparison.of(kitchen, found.order, found.history)
   require any modifier in found.order.modifiers {
-    modifier.adds is some(food) and hazards.is_in(kitchen, Helping { food, removed: [] }, source)
+    modifier.adds is some(food) and hazards.is_in(kitchen, Helping.whole(food), source)
   }
 
   claim if source.hazard is :allergen(allergen) {

@@ -2,7 +2,7 @@ import ./samples { diner }
 import ./terminal { Modifier }
 
 fn places(kitchen: Kitchen, hazard: Hazard, food: Str, removed: [Text] = []) -> List<Text> {
-  sources_in(kitchen, [Helping { food, removed }])
+  sources_in(kitchen, [Helping { food, removed, skipped: [] }])
     .filter(source => source.hazard == hazard)
     .map(
       source => source.route.join(" > ")

@@ -19,8 +19,7 @@ test "one detour serves for all the recipes on it" {
     ("filling", ["roux"]),
     ("roux", ["butter"]),
   ]
-  expect milk_detours(recipes, [Helping { food: "pie", removed: [] }])
-    == ["pie > filling > roux > butter"]
+  expect milk_detours(recipes, [Helping.whole("pie")]) == ["pie > filling > roux > butter"]
 }
 
 test "a recipe's shortest route may be in an addition" {
@@ -30,7 +29,7 @@ test "a recipe's shortest route may be in an addition" {
     ("soup", ["butter", "roux"]),
     ("roux", ["butter"]),
   ]
-  expect milk_detours(recipes, ["pie", "soup"].map(food => Helping { food, removed: [] }))
+  expect milk_detours(recipes, ["pie", "soup"].map(food => Helping.whole(food)))
     == ["soup > roux > butter"]
 }
 
@@ -43,7 +42,7 @@ test "of two routes with as many foods, the one that ends in equipment is the lo
       "yolk": \{"allergens": ["egg"]}
     }}
     """)
-  helpings = [Helping { food: "burger", removed: [] }]
+  helpings = [Helping.whole("burger")]
   found = detours(kitchen, helpings, [:allergen("egg")], hazards.sources_in(kitchen, helpings))
   expect found.map(detour => detour.source.route.join(" > ")) == ["burger > stuffing > yolk"]
 }
@@ -55,6 +54,6 @@ test "a recipe that lost its butter is only named where a premade one seals it i
     ("mash", ["butter"]),
     ("roux", ["butter"]),
   ]
-  expect milk_detours(recipes, [Helping { food: "pie", removed: ["butter"] }])
+  expect milk_detours(recipes, [Helping { food: "pie", removed: ["butter"], skipped: [] }])
     == ["pie > gravy > roux > butter"]
 }

@@ -9,7 +9,15 @@ pub fn Order.labels(self) -> List<Text> { @modifiers.map(modifier => modifier.la
 
 // The dish, or something that a modifier adds to it, with the foods to take off and the equipment
 // to leave alone.
-pub data Helping { food: Text, removed: List<Text>, skipped: List<Text> = [] }
+pub data Helping { food: Text, removed: List<Text>, skipped: List<Text> }
+
+// A food with nothing removed or skipped.
+pub fn Helping.whole(food: Text) -> Helping {
+  // Other claims use this function too, so they wouldn't notice a slip in it.
+  claim result.food == food and result.removed.is_empty() and result.skipped.is_empty()
+
+  Helping { food, removed: [], skipped: [] }
+}
 
 pub spec fn Order.removes(self, food: Text) -> Bool {
   any modifier in @modifiers { modifier.removes == food }
@@ -50,9 +58,8 @@ pub spec fn Order.is_addition(
   }
 }
 
-// Each added food, with nothing removed or skipped.
 pub fn Order.whole_additions(self) -> List<Helping> {
-  @modifiers.filter_map(modifier => modifier.adds).map(food => Helping { food, removed: [] })
+  @modifiers.filter_map(modifier => modifier.adds).map(Helping.whole)
 }
 
 // The dish comes first, and then each addition. The sequence of the modifiers makes no difference.
@@ -68,6 +75,9 @@ pub fn Order.helpings(self, kitchen: Kitchen) -> List<Helping> {
   claim every helping in result[1..] {
     any modifier in @modifiers { @is_addition(kitchen, modifier, helping) }
   }
+
+  // The plain dish is served whole.
+  claim if @modifiers.is_empty() { result == [Helping.whole(@dish)] }
 
   // Only what a modifier removes comes off, and all of that comes off the dish.
   claim every helping in result {

@@ -19,7 +19,7 @@ pub spec fn has_loss(losses: [Loss], hazard: Hazard) -> Bool {
 // Whether the source was in this helping and no longer is, and the modifier that's named removes a
 // food on its route. Only if the food is still there may it be one that skips the equipment.
 pub spec fn is_lost(kitchen: Kitchen, order: Order, helping: Helping, loss: Loss) -> Bool {
-  is_in(kitchen, Helping { food: helping.food, removed: [] }, loss.source)
+  is_in(kitchen, Helping.whole(helping.food), loss.source)
     and not is_in(kitchen, helping, loss.source)
     and any modifier in order.modifiers {
       modifier.label == loss.label
@@ -40,7 +40,7 @@ pub fn losses(kitchen: Kitchen, order: Order) -> List<Loss> {
   // A hazard doesn't leave the plate without an explanation.
   claim every helping in order.helpings(kitchen) {
     every source: Source {
-      if is_in(kitchen, Helping { food: helping.food, removed: [] }, source) {
+      if is_in(kitchen, Helping.whole(helping.food), source) {
         has_loss(result, source.hazard) or is_served(kitchen, helping, source.hazard)
       }
     }
@@ -56,13 +56,13 @@ pub spec fn is_served(kitchen: Kitchen, helping: Helping, hazard: Hazard) -> Boo
 fn losses_in(kitchen: Kitchen, order: Order, helping: Helping) -> List<Loss> {
   claim every loss in result { is_lost(kitchen, order, helping, loss) }
   claim every source: Source {
-    if is_in(kitchen, Helping { food: helping.food, removed: [] }, source) {
+    if is_in(kitchen, Helping.whole(helping.food), source) {
       has_loss(result, source.hazard) or is_served(kitchen, helping, source.hazard)
     }
   }
 
   if helping.removed.is_empty() and helping.skipped.is_empty() { return [] }
-  whole = sources_in(kitchen, [Helping { food: helping.food, removed: [] }])
+  whole = sources_in(kitchen, [Helping.whole(helping.food)])
   var found = List<Loss>()
   for at, source in whole {
     invariant every done in whole[..at] {
@@ -83,7 +83,7 @@ pub spec fn has_lost_all(
   recipe: Text,
 ) -> Bool {
   (any helping in helpings {
-    holders.holds(kitchen, Helping { food: helping.food, removed: [] }, gone, recipe)
+    holders.holds(kitchen, Helping.whole(helping.food), gone, recipe)
   })
     and every helping in helpings {
       every hazard in gone { not is_served(kitchen, helping, hazard) }
@@ -105,7 +105,7 @@ pub fn lost_detours(kitchen: Kitchen, order: Order, gone: [Hazard], shown: [Loss
   }
 
   helpings = order.helpings(kitchen)
-  whole = helpings.map(helping => Helping { food: helping.food, removed: [] })
+  whole = helpings.map(helping => Helping.whole(helping.food))
   detours = holders.detours(kitchen, whole, gone, shown.map(loss => loss.source))
   var found = List<Loss>()
   for at, detour in detours {
@@ -129,7 +129,7 @@ pub fn lost_detours(kitchen: Kitchen, order: Order, gone: [Hazard], shown: [Loss
 
 // Puts a source of the whole helping down to the modifier that took it away, if one did.
 fn loss_of(kitchen: Kitchen, order: Order, helping: Helping, source: Source) -> Loss? {
-  proved require is_in(kitchen, Helping { food: helping.food, removed: [] }, source)
+  proved require is_in(kitchen, Helping.whole(helping.food), source)
   claim match result {
     some(loss) => loss.source == source and is_lost(kitchen, order, helping, loss)
     none => is_in(kitchen, helping, source)
