@@ -1,7 +1,7 @@
 // The kitchen file: what each food is made of, and what it's cooked on.
 import graph
 import json { Json }
-import unicode
+import ./spelling
 
 // An ingredient, or a recipe if it has parts. A dish is a recipe too.
 pub data Food {
@@ -41,50 +41,11 @@ pub fn Kitchen.parse(source: [u8]) -> Kitchen {
     fail KitchenError { message: e.public_message() }
   }
 
-  for allergen in kitchen.allergens { check_allergen_name(allergen) }
-  check_no_look_alikes(kitchen.allergens)
+  if spelling.refusal(kitchen.allergens) is some(message) { fail KitchenError { message } }
   for name, food in kitchen.foods { kitchen.check_allergens(name, food.allergens else []) }
   for name, shared in kitchen.equipment { kitchen.check_allergens(name, shared.allergens else []) }
   kitchen.check_no_cycle()
   kitchen
-}
-
-// On the "new:" line, a blank name or "none" would say that the dish has no allergens.
-fn check_allergen_name(name: Str) {
-  lowered = name.lower_ascii()
-  (before, after) = lowered.cut_text("none")
-  if before.is_blank() and (after else "").is_blank() {
-    advice = `Write "allergens": [] to say that there are none`
-    fail KitchenError { message: "an allergen can't be called \"{name}\". {advice}" }
-  }
-}
-
-// A guest who avoids one of two such names would be served the other.
-fn check_no_look_alikes(names: [Text]) {
-  var by_look = Map<Text, Text>()
-  for name in names {
-    first = by_look.get_or_insert(look_of(name), name)
-    if first != name {
-      both = "{spelled_out(first)} and {spelled_out(name)}"
-      fail KitchenError { message: "the allergens {both} look the same. Spell it one way" }
-    }
-  }
-}
-
-// Invisible characters go first, as one can come between two spaces, or a letter and its accent.
-fn look_of(name: Str) -> Text {
-  visible = unicode.split_where(name, char => unicode.category(char) is :format).join("")
-  unicode.name_key(unicode.words(visible).join(" "))
-}
-
-// Quotes a name, and shows what's in it if that may not be plain to see.
-fn spelled_out(name: Str) -> Text {
-  var codes = ""
-  for char in name.chars {
-    codes.add(if char is ' '..='~' { "{char}" } else { "<U+{Int(char).hex(4).upper_ascii()}>" })
-  }
-
-  if codes == name { "\"{name}\"" } else { "\"{name}\" ({codes})" }
 }
 
 pub spec fn Kitchen.declares(self, allergens: [Text]) -> Bool {
