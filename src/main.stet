@@ -149,8 +149,8 @@ fn advise_guest(restaurant: Restaurant, keyed: [Text], options: Avoid) -> Outcom
 
   // A guest gets no answer for an allergen that the menu warns of and the kitchen lists on nothing.
   claim before advice.advise(_, _, asked) {
-    last Menu.warnings returned warnings and every allergen in asked.allergens {
-      if warnings.has(allergen) {
+    last Menu.raised_flags returned flags and every allergen in asked.allergens {
+      if flags.has(allergen) {
         hazards.anything_carries(restaurant.kitchen, :allergen(allergen))
       }
     }
@@ -170,9 +170,9 @@ fn advise_guest(restaurant: Restaurant, keyed: [Text], options: Avoid) -> Outcom
   }
 
   // The recipes may have another name for it, and then every dish would get a yes.
-  warnings = restaurant.menu.warnings()
+  flags = restaurant.menu.raised_flags()
   for allergen in allergens {
-    if warnings.has(allergen) and not restaurant.kitchen.lists(allergen) {
+    if flags.has(allergen) and not restaurant.kitchen.lists(allergen) {
       fail Failure {
         message: "the menu warns of \"{allergen}\", but nothing in the kitchen carries it",
       }

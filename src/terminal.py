@@ -1,4 +1,9 @@
-"""The Python side of terminal.stet, which passes each call on to the restaurant's old module."""
+"""The Python side of terminal.stet, which answers its calls from the restaurant's old module.
+
+That module reads the menu, looks up names and gives one order's old flags. What it has no call for
+is worked out here: the flags that the whole menu raises, the equipment that it skips, and an
+order's flags after each modifier.
+"""
 from __future__ import annotations
 
 from contextlib import contextmanager
@@ -45,7 +50,7 @@ class Menu:
     def flag_names(self) -> list[str]:
         return self._menu.flag_names
 
-    def warnings(self) -> list[str]:
+    def raised_flags(self) -> list[str]:
         raised = set()
         for dish in self._menu.dishes.values():
             raised.update(self._menu.allergen_flags(dish, []))

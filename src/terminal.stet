@@ -26,8 +26,8 @@ pub port OrderTerminal {
   Menu.parse(json: Str) -> Menu fails MenuError
   Menu.flag_names(self) readonly -> List<Text>
 
-  // The flags that some dish has, or that a modifier sets as some dish offers it.
-  Menu.warnings(self) readonly -> List<Text>
+  // The old flags that some dish has, or that a modifier sets as some dish offers it.
+  Menu.raised_flags(self) readonly -> List<Text>
 
   // The equipment that a modifier skips, as some dish offers it.
   Menu.skipped_equipment(self) readonly -> List<Text>
