@@ -6,27 +6,12 @@ import ./order { Order }
 import ./removals
 import ./restaurant { Restaurant }
 import ./search
-import ./terminal { Dish, OrderTerminal }
+import ./terminal { Dish }
 
 pub type Answer = yes | cannot_tell | no
 
 // `comparison` is about the order that's offered, or for a no, about the starting order.
 pub data Advice { answer: Answer, comparison: Comparison }
-
-pub data UnknownAllergen { keyed: Text }
-
-// Returns the kitchen's allergens that these stand for, sorted and once each.
-pub fn match_allergens(kitchen: Kitchen, keyed: [Text]) -> List<Text> {
-  var names = Set<Text>()
-  for key in keyed {
-    wanted = OrderTerminal.normalize(key)
-    matches = kitchen.allergens.filter(name => OrderTerminal.normalize(name) == wanted)
-    if matches.is_empty() { fail UnknownAllergen { keyed: key } }
-    names.extend(matches)
-  }
-
-  names.keys().sorted()
-}
 
 pub data Request {
   allergens: List<Text>,  // These are spelled as the kitchen does.

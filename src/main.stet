@@ -9,6 +9,7 @@ import io
 import system
 import ./advice { Advice, Request }
 import ./comparison { Comparison }
+import ./guest
 import ./hazards
 import ./kitchen { Kitchen }
 import ./removals
@@ -142,7 +143,7 @@ fn advise_guest(restaurant: Restaurant, keyed: [Text], options: Avoid) -> Outcom
   claim before advice.advise(_, _, asked) {
     asked.wanted == options.wanted
       and asked.most == options.most
-      and last advice.match_allergens(_, keys) returned names
+      and last guest.match_allergens(_, keys) returned names
       and keys == keyed
       and names == asked.allergens
   }
@@ -165,20 +166,7 @@ fn advise_guest(restaurant: Restaurant, keyed: [Text], options: Avoid) -> Outcom
       and (result is :all_is_well) == any one in shown { one.answer is :yes }
   }
 
-  allergens = advice.match_allergens(restaurant.kitchen, keyed) catch advice.UnknownAllergen(e) {
-    fail Failure { message: "the kitchen declares no allergen called \"{e.keyed}\"" }
-  }
-
-  // The recipes may have another name for it, and then every dish would get a yes.
-  flags = restaurant.menu.raised_flags()
-  for allergen in allergens {
-    if flags.has(allergen) and not restaurant.kitchen.lists(allergen) {
-      fail Failure {
-        message: "the menu warns of \"{allergen}\", but nothing in the kitchen carries it",
-      }
-    }
-  }
-
+  allergens = guest.match_allergens(restaurant, keyed)
   dishes: List<Dish> = match options.dish {
     some(key) => [restaurant.menu.dish(key)]
     none => restaurant.menu.dishes()
@@ -238,6 +226,7 @@ pub fn main() -> u8 {
     message = match e {
       Failure(failure) => failure.message
       terminal.MenuError(mistake) => mistake.message
+      guest.AllergenError(refusal) => refusal.message
       io.Error(error) => "{error}"
     }
 
