@@ -8,6 +8,7 @@ import cli
 import io
 import system
 import ./advice { Advice, Request }
+import ./advice_report
 import ./comparison { Comparison }
 import ./guest
 import ./hazards
@@ -159,7 +160,7 @@ fn advise_guest(restaurant: Restaurant, keyed: [Text], options: Avoid) -> Outcom
 
   // What's printed is the advice that was worked out, and any yes in it decides the outcome.
   claim if succeeds {
-    last report.describe_advice(_, _, shown) returned text
+    last advice_report.describe(_, _, shown) returned text
       and io.printed() == text.bytes
       and shown.size == advice.advise.calls.size
       and (every at, call in advice.advise.calls { call.result == shown[at] })
@@ -181,7 +182,7 @@ fn advise_guest(restaurant: Restaurant, keyed: [Text], options: Avoid) -> Outcom
     given.push(advice.advise(restaurant, dish, request))
   }
 
-  io.write_stdout(report.describe_advice(restaurant.kitchen, allergens, given))
+  io.write_stdout(advice_report.describe(restaurant.kitchen, allergens, given))
   if given.any(one => one.answer is :yes) { :all_is_well } else { :needs_attention }
 }
 

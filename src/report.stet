@@ -1,6 +1,5 @@
-// Puts a comparison, or the advice for a guest, into words.
+// Puts the findings of `order` and `compare` into words.
 import printf
-import ./advice { Advice, Answer }
 import ./comparison { Comparison, Verdict }
 import ./hazards { Hazard, Source, has_hazard }
 import ./holders
@@ -21,74 +20,15 @@ pub fn describe(kitchen: Kitchen, comparison: Comparison, detail: Detail) -> Tex
   join_lines(report_lines(kitchen, comparison, detail))
 }
 
-// `allergens` are the guest's, sorted.
-pub fn describe_advice(kitchen: Kitchen, allergens: [Text], dishes: [Advice]) -> Text {
-  claim has_just_lines(result, menu_lines(kitchen, allergens, dishes))
-
-  join_lines(menu_lines(kitchen, allergens, dishes))
-}
-
-fn menu_lines(kitchen: Kitchen, allergens: [Text], dishes: [Advice]) -> List<Text> {
-  claim every advice in dishes {
-    every line in advice_lines(kitchen, allergens, advice) { result.has(line) }
-  }
-
-  dishes.flat_map(advice => advice_lines(kitchen, allergens, advice)) + [count_line(dishes)]
-}
-
-fn advice_lines(kitchen: Kitchen, allergens: [Text], advice: Advice) -> List<Text> {
-  claim result.size > 0
-    and result[0] == "{title(advice.comparison.order)}: {answer_text(advice.answer)}"
-
-  comparison = advice.comparison
-  var lines: List<Text> = ["{title(comparison.order)}: {answer_text(advice.answer)}"]
-  match advice.answer {
-    :yes => {
-      lines.push(new_line(comparison))
-      flagged = allergens.filter(allergen => comparison.old_flags().has(allergen))
-      if not flagged.is_empty() {
-        lines.push("  the old terminal will still warn of {listed(flagged)}")
-      }
-    }
-    :cannot_tell => lines.append(incomplete_lines(kitchen, comparison))
-    :no => {
-      snags = removals.snags(kitchen, comparison.order)
-      lines.append(snags.filter(snag => snag.leaves_food()).map(snag_line))
-      lines.append(allergens.flat_map(allergen => carried_lines(kitchen, comparison, allergen)))
-    }
-  }
-
-  lines
-}
-
-fn carried_lines(kitchen: Kitchen, comparison: Comparison, allergen: Text) -> List<Text> {
-  sources = shown_sources(kitchen, comparison, :allergen(allergen))
-  if sources.is_empty() { [] } else { ["  has {allergen}"] + source_lines(kitchen, sources) }
-}
-
-table answer_text(answer: Answer) -> Str {
-  :yes         => "yes"
-  :cannot_tell => "CAN'T TELL"
-  :no          => "no"
-}
-
-fn count_line(dishes: [Advice]) -> Text {
-  counts = Answer.all.map(answer => {
-    "{dishes.count(advice => advice.answer == answer)} {answer_text(answer).lower_ascii()}"
-  })
-
-  counts.join(", ")
-}
-
 // A name from a file mustn't be able to start a line of its own, or erase a warning.
-spec fn has_just_lines(text: Text, lines: [Text]) -> Bool {
+pub spec fn has_just_lines(text: Text, lines: [Text]) -> Bool {
   printed = text.bytes.parts('\n')
   printed.size == lines.size + 1
     and printed[lines.size].size == 0
     and every at, line in lines { printed[at] == printf.replace_control_chars(line).bytes }
 }
 
-fn join_lines(lines: [Text]) -> Text {
+pub fn join_lines(lines: [Text]) -> Text {
   claim has_just_lines(result, lines)
 
   var text = ""
@@ -146,10 +86,10 @@ fn report_lines(kitchen: Kitchen, comparison: Comparison, detail: Detail) -> Lis
     .flat_map(allergen => allergen_lines(kitchen, comparison, losses, allergen))
 }
 
-fn title(order: Order) -> Text { ([order.dish] + order.labels()).join(" + ") }
-fn new_line(comparison: Comparison) -> Text { "  new: {new_warnings(comparison)}" }
+pub fn title(order: Order) -> Text { ([order.dish] + order.labels()).join(" + ") }
+pub fn new_line(comparison: Comparison) -> Text { "  new: {new_warnings(comparison)}" }
 
-fn incomplete_lines(kitchen: Kitchen, comparison: Comparison) -> List<Text> {
+pub fn incomplete_lines(kitchen: Kitchen, comparison: Comparison) -> List<Text> {
   claim if not comparison.is_complete() {
     result.has(incomplete_line)
       and every source in shown_sources(kitchen, comparison, :missing_information) {
@@ -260,7 +200,7 @@ fn gone_with(comparison: Comparison, allergen: Text) -> List<Hazard> {
   if is_doubt_gone { [:allergen(allergen), :missing_information] } else { [:allergen(allergen)] }
 }
 
-fn listed(names: [Text]) -> Text {
+pub fn listed(names: [Text]) -> Text {
   if names.is_empty() { "none" } else { names.join(", ") }
 }
 
@@ -327,7 +267,7 @@ table verdict_text(verdict: Verdict) -> Str {
   :absent      => "absent"
 }
 
-fn snag_line(snag: Snag) -> Text {
+pub fn snag_line(snag: Snag) -> Text {
   cannot = "  \"{snag.label}\" CAN'T REMOVE {snag.food}"
   match snag.obstacle {
     :in_premade(recipe) => "{cannot} from {recipe}, which is premade"
@@ -350,7 +290,7 @@ fn old_flag_text(comparison: Comparison, allergen: Text) -> Text? {
   }
 }
 
-fn shown_sources(kitchen: Kitchen, comparison: Comparison, hazard: Hazard) -> List<Source> {
+pub fn shown_sources(kitchen: Kitchen, comparison: Comparison, hazard: Hazard) -> List<Source> {
   claim every source in comparison.sources {
     if source.hazard == hazard { result.has(source) }
   }
@@ -376,7 +316,7 @@ fn shown_sources(kitchen: Kitchen, comparison: Comparison, hazard: Hazard) -> Li
   shortest + detours.map(detour => detour.source)
 }
 
-fn source_lines(kitchen: Kitchen, sources: [Source]) -> List<Text> {
+pub fn source_lines(kitchen: Kitchen, sources: [Source]) -> List<Text> {
   claim every source in sources { result.has(source_line(kitchen, source)) }
   claim every line in result {
     any source in sources { line == source_line(kitchen, source) }
