@@ -107,7 +107,7 @@ fn compare_dishes(restaurant: Restaurant, keyed: [Text], options: Compare) -> Ou
   var tally = Tally {}
   io.with_stdout(print => {
     tally = print_comparisons(restaurant, dishes, options, print)
-    print(tally.summary())
+    print(report.describe_counts(tally))
   })
 
   if tally.has_danger() { :needs_attention } else { :all_is_well }

@@ -6,6 +6,7 @@ import ./holders
 import ./kitchen { Kitchen }
 import ./order { Order }
 import ./removals { Loss, Snag }
+import ./survey { Tally }
 import ./terminal { Modifier }
 
 part proofs/report
@@ -13,6 +14,18 @@ part proofs/report
 pub type Detail = every_warning | changed_warnings
 
 const incomplete_line = "  INCOMPLETE, so there may be other allergens"
+
+// The counts that `compare` ends with.
+pub fn describe_counts(tally: Tally) -> Text {
+  """
+    {tally.orders.with_noun("order", "orders")} compared
+      {tally.restored.with_commas()} where the old routine wrongly removed a warning
+      {tally.missed.with_commas()} where it missed one
+      {tally.dropped.with_commas()} where it gave one that nothing carries
+      {tally.incomplete.with_commas()} incomplete
+
+    """
+}
 
 pub fn describe(kitchen: Kitchen, comparison: Comparison, detail: Detail) -> Text {
   claim has_just_lines(result, report_lines(kitchen, comparison, detail))

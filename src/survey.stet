@@ -88,14 +88,3 @@ pub fn Tally.add(edit self, comparison: Comparison) -> Bool {
 
 // A needless warning can't make anyone ill, so `dropped` doesn't count.
 pub fn Tally.has_danger(self) -> Bool { @restored > 0 or @missed > 0 or @incomplete > 0 }
-
-pub fn Tally.summary(self) -> Text {
-  """
-    {@orders.with_noun("order", "orders")} compared
-      {@restored.with_commas()} where the old routine wrongly removed a warning
-      {@missed.with_commas()} where it missed one
-      {@dropped.with_commas()} where it gave one that nothing carries
-      {@incomplete.with_commas()} incomplete
-
-    """
-}
