@@ -3,14 +3,15 @@
 import ./advice { Advice, Answer }
 import ./comparison { Comparison }
 import ./kitchen { Kitchen }
+import ./printout { has_just_lines, join_lines }
 import ./removals
 import ./report
 
 // `allergens` are the guest's, sorted.
 pub fn describe(kitchen: Kitchen, allergens: [Text], dishes: [Advice]) -> Text {
-  claim report.has_just_lines(result, report_lines(kitchen, allergens, dishes))
+  claim has_just_lines(result, report_lines(kitchen, allergens, dishes))
 
-  report.join_lines(report_lines(kitchen, allergens, dishes))
+  join_lines(report_lines(kitchen, allergens, dishes))
 }
 
 fn report_lines(kitchen: Kitchen, allergens: [Text], dishes: [Advice]) -> List<Text> {

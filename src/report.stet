@@ -1,15 +1,13 @@
 // Puts the findings of `order` and `compare` into words.
-import printf
 import ./comparison { Comparison, Verdict }
 import ./hazards { Hazard, Source, has_hazard }
 import ./holders
 import ./kitchen { Kitchen }
 import ./order { Order }
+import ./printout { has_just_lines, join_lines }
 import ./removals { Loss, Snag }
 import ./survey { Tally }
 import ./terminal { Modifier }
-
-part proofs/report
 
 pub type Detail = every_warning | changed_warnings
 
@@ -31,28 +29,6 @@ pub fn describe(kitchen: Kitchen, comparison: Comparison, detail: Detail) -> Tex
   claim has_just_lines(result, report_lines(kitchen, comparison, detail))
 
   join_lines(report_lines(kitchen, comparison, detail))
-}
-
-// A name from a file mustn't be able to start a line of its own, or erase a warning.
-pub spec fn has_just_lines(text: Text, lines: [Text]) -> Bool {
-  printed = text.bytes.parts('\n')
-  printed.size == lines.size + 1
-    and printed[lines.size].size == 0
-    and every at, line in lines { printed[at] == printf.replace_control_chars(line).bytes }
-}
-
-pub fn join_lines(lines: [Text]) -> Text {
-  claim has_just_lines(result, lines)
-
-  var text = ""
-  for line in lines {
-    safe = printf.replace_control_chars(line)
-    proof one_more_line(text.bytes, safe.bytes)
-    text.add(safe)
-    text.push('\n')
-  }
-
-  text
 }
 
 fn report_lines(kitchen: Kitchen, comparison: Comparison, detail: Detail) -> List<Text> {
