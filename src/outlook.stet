@@ -37,6 +37,16 @@ data Plan { made: List<Change>, open: Set<Change>, chosen: List<Modifier> = [] }
 // One of these modifiers has to be used, and whichever it is, what it adds has this need.
 data Choice { modifiers: List<Modifier>, need: Need }
 
+// Something that a plan has yet to do.
+type Hurdle = meet(Need) | choose(Choice)
+
+fn Hurdle.need(self) -> [Change] {
+  match self {
+    :meet(need) => need
+    :choose(choice) => choice.need
+  }
+}
+
 // Returns false only if the diet allows no order that puts up to `spare` offered modifiers on this.
 pub fn is_hopeful(
   kitchen: Kitchen,
@@ -75,59 +85,60 @@ pub fn is_hopeful(
   outlook.can_finish(plan, spare, edit failures)
 }
 
-// `failures` counts the times that making each change has led nowhere.
+// Whether up to `spare` more changes might clear all of a plan's hurdles. `failures` counts the
+// times that making each change has led nowhere.
 fn Outlook.can_finish(self, take plan: Plan, spare: Size, edit failures: Map<Change, Int>) -> Bool {
   claim every goal: Order {
     if @is_in_reach(old plan, spare, goal) { result }
   }
 
-  certain = @needs(plan)
-  choices = plan.made.filter_map(change => @choice(plan, change, certain, spare))
-  prove every goal: Order {
-    if @is_in_reach(plan, spare, goal) {
-      every choice in choices { choice.is_met(still_to_make(@order, plan.made, goal), goal) }
-    }
-  }
-
-  needs = (certain + choices.map(choice => choice.need)).sorted_by(need => need.size)
+  hurdles = @hurdles(plan, spare)
+  needs = hurdles.map(hurdle => copy hurdle.need())
   prove every goal: Order {
     if @is_in_reach(plan, spare, goal) {
       every need in needs { meets(still_to_make(@order, plan.made, goal), need) }
     }
   }
 
-  if fewest_to_meet(needs) > spare { return false }
+  if takes_more_than(needs, spare) { return false }
 
-  // A change that does two things joins a food's need to a pan's, so count with the pans first too.
-  pans = needs.filter(takes_one_pan)
-  if not pans.is_empty() and fewest_to_meet(pans + needs) > spare { return false }
+  // Any hurdle would do. But if a hopeless one came last, it would be tried again for every way of
+  // clearing the others.
+  hardest = hurdles.min_by(hurdle => ease(hurdle.need(), failures)) else return true
+  match hardest {
+    :meet(need) => @try_each_change(plan, need, spare, edit failures)
+    :choose(choice) => @try_each_modifier(plan, choice, spare, edit failures)
+  }
+}
 
-  // Any need would do. But if a hopeless one came last, it would be tried again for every way of
-  // meeting the others.
-  hardest = needs.min_by(need => ease(need, failures)) else return true
+// A guess at how easy a need is to meet: the more changes it has the easier, and the more often
+// they've led nowhere the harder. It only decides what's tried first.
+fn ease(need: [Change], failures: Map<Change, Int>) -> F64 {
+  F64(need.size) / F64(1 + need.sum(change => failures.get(change) else 0))
+}
 
-  // Meeting a choice's need a change at a time would mix the toppings of all its substitutes.
-  if not certain.has(hardest) and choices.first_where(one => one.need == hardest) is some(choice) {
-    for at, modifier in choice.modifiers {
-      invariant every goal: Order {
-        if @is_in_reach(plan, spare, goal) {
-          every done in choice.modifiers[..at] { not goal.modifiers.has(done) }
-        }
-      }
-
-      decided = Plan { ..plan, chosen: copy plan.chosen + [modifier] }
-      if @can_finish(decided, spare, edit failures) { return true }
+// Whether the plan can be finished by making one of a need's changes.
+fn Outlook.try_each_change(
+  self,
+  take plan: Plan,
+  need: Need,
+  spare: Size,
+  edit failures: Map<Change, Int>,
+) -> Bool {
+  require spare > 0
+  claim every goal: Order {
+    if @is_in_reach(old plan, spare, goal)
+        and meets(still_to_make(@order, (old plan).made, goal), need) {
+      result
     }
-
-    for change in hardest { failures.increment(change) }
-    return false
   }
 
-  for at, change in hardest {
+  for at, change in need {
     invariant every goal: Order {
-      if @is_in_reach(old plan, spare, goal) {
+      if @is_in_reach(old plan, spare, goal)
+          and meets(still_to_make(@order, (old plan).made, goal), need) {
         @is_in_reach(plan, spare, goal)
-          and meets(still_to_make(@order, plan.made, goal), hardest[at..])
+          and meets(still_to_make(@order, plan.made, goal), need[at..])
       }
     }
 
@@ -155,12 +166,52 @@ fn Outlook.can_finish(self, take plan: Plan, spare: Size, edit failures: Map<Cha
   false
 }
 
-fn takes_one_pan(need: Need) -> Bool {
-  need.all(change => change.skips is not none and change.skips == need[0].skips)
+// Whether the plan can be finished with one of a choice's modifiers. Meeting the choice's need a
+// change at a time would mix the toppings of all its substitutes.
+fn Outlook.try_each_modifier(
+  self,
+  plan: Plan,
+  choice: Choice,
+  spare: Size,
+  edit failures: Map<Change, Int>,
+) -> Bool {
+  claim every goal: Order {
+    if @is_in_reach(plan, spare, goal)
+        and any modifier in choice.modifiers { goal.modifiers.has(modifier) } {
+      result
+    }
+  }
+
+  for at, modifier in choice.modifiers {
+    invariant every goal: Order {
+      if @is_in_reach(plan, spare, goal) {
+        every done in choice.modifiers[..at] { not goal.modifiers.has(done) }
+      }
+    }
+
+    decided = Plan { ..plan, chosen: copy plan.chosen + [modifier] }
+    if @can_finish(decided, spare, edit failures) { return true }
+  }
+
+  for change in choice.need { failures.increment(change) }
+  false
 }
 
-fn ease(need: Need, failures: Map<Change, Int>) -> F64 {
-  F64(need.size) / F64(1 + need.sum(change => failures.get(change) else 0))
+// Whether it's sure to take more than `spare` changes to meet these needs.
+fn takes_more_than(needs: [Need], spare: Size) -> Bool {
+  claim every changes: List<Change> {
+    if result and every need in needs { meets(changes, need) } { changes.size > spare }
+  }
+
+  if fewest_to_meet(needs) > spare { return true }
+
+  // A change that does two things joins a food's need to a pan's, so count with the pans first too.
+  pans = needs.filter(takes_one_pan)
+  not pans.is_empty() and fewest_to_meet(pans + needs) > spare
+}
+
+fn takes_one_pan(need: Need) -> Bool {
+  need.all(change => change.skips is not none and change.skips == need[0].skips)
 }
 
 // A lower bound: needs that have no change in common take a modifier each.
@@ -185,6 +236,30 @@ fn fewest_to_meet(needs: [Need]) -> Size {
   count
 }
 
+// All that stands in a plan's way, with the smallest needs first.
+fn Outlook.hurdles(self, plan: Plan, spare: Size) -> List<Hurdle> {
+  claim every goal: Order {
+    if @is_in_reach(plan, spare, goal) {
+      every hurdle in result {
+        hurdle.is_cleared(still_to_make(@order, plan.made, goal), goal)
+      }
+    }
+  }
+
+  certain = @needs(plan)
+  choices = plan.made.filter_map(change => @choice(plan, change, certain, spare))
+  prove every goal: Order {
+    if @is_in_reach(plan, spare, goal) {
+      every choice in choices { choice.is_met(still_to_make(@order, plan.made, goal), goal) }
+    }
+  }
+
+  var hurdles = certain.map(need => Hurdle.meet(need)) + choices.map(one => Hurdle.choose(one))
+  hurdles.sort_by(hurdle => hurdle.need().size)
+  hurdles
+}
+
+// The needs of the dish, and of each addition that's sure to be served.
 fn Outlook.needs(self, plan: Plan) -> List<Need> {
   claim every goal: Order {
     if @leads_to(plan, goal) {

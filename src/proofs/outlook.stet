@@ -46,6 +46,13 @@ spec fn Choice.is_met(self, changes: [Change], goal: Order) -> Bool {
   meets(changes, @need) and any modifier in @modifiers { goal.modifiers.has(modifier) }
 }
 
+spec fn Hurdle.is_cleared(self, changes: [Change], goal: Order) -> Bool {
+  match self {
+    :meet(need) => meets(changes, need)
+    :choose(choice) => choice.is_met(changes, goal)
+  }
+}
+
 spec fn Change.cures(self, foods: [Text], equipment: Text?) -> Bool {
   (@removes is some(food) and foods.has(food)) or (equipment is not none and @skips == equipment)
 }
