@@ -19,6 +19,13 @@ fn Change.of(modifier: Modifier) -> Change {
   Change { removes: modifier.removes, skips: modifier.skips }
 }
 
+// This is `Change.of(modifier) == self`, but doesn't copy the modifier's names.
+fn Change.is_made_by(self, modifier: Modifier) -> Bool {
+  claim result == (Change.of(modifier) == self)
+
+  modifier.removes == @removes and modifier.skips == @skips
+}
+
 // At least one of these changes has to be made. If there are none, nothing can help.
 type Need = List<Change>
 
@@ -273,7 +280,8 @@ fn Outlook.needs(self, plan: Plan) -> List<Need> {
 }
 
 // If every modifier that makes a change adds something wrong, one of those has to be put right.
-// This leaves out any that would take too many changes, along with the `certain` needs.
+// This leaves out any that would take too many changes, along with the `certain` needs. It
+// returns none if one of them adds nothing wrong, or has been chosen already.
 fn Outlook.choice(self, plan: Plan, change: Change, certain: [Need], spare: Size) -> Choice? {
   claim every goal: Order {
     if @is_in_reach(plan, spare, goal)
@@ -284,7 +292,7 @@ fn Outlook.choice(self, plan: Plan, change: Change, certain: [Need], spare: Size
     }
   }
 
-  if plan.chosen.any(modifier => Change.of(modifier) == change) { return none }
+  if plan.chosen.any(modifier => change.is_made_by(modifier)) { return none }
   var modifiers = List<Modifier>(), need = List<Change>()
   for at, modifier in @offered {
     invariant every goal: Order {
@@ -298,9 +306,11 @@ fn Outlook.choice(self, plan: Plan, change: Change, certain: [Need], spare: Size
       }
     }
 
-    if modifier.removes != change.removes or modifier.skips != change.skips { continue }
+    if not change.is_made_by(modifier) { continue }
     needs = @needs_in(plan, modifier)
-    smallest = try needs.min_by(one => one.size)
+
+    // A modifier with no needs adds nothing wrong, so there's no choice to be made yet.
+    smallest = needs.min_by(one => one.size) else return none
     if fewest_to_meet(needs + certain) > spare { continue }
     modifiers.push(modifier)
     need.extend(smallest)
