@@ -54,6 +54,9 @@ fn Hurdle.need(self) -> [Change] {
   }
 }
 
+// What's wrong with a portion. Taking it off mends either, and a clean pan mends only the second.
+type Fault = must_come_off | cooked_on(Text)
+
 // Returns false only if the diet allows no order that puts up to `spare` offered modifiers on this.
 pub fn is_hopeful(
   kitchen: Kitchen,
@@ -358,7 +361,7 @@ fn Outlook.needs_after(self, plan: Plan, adder: Modifier?, assumed: [Change]) ->
       }
     }
 
-    for equipment in @faults(plan, adder, skipped, portion) {
+    for fault in @faults(plan, adder, skipped, portion) {
       invariant every goal: Order {
         if @leads_to(plan, goal) and @diet.is_clean(@kitchen, goal, adder) {
           every one in needs { meets(still_to_make(@order, plan.made, goal), one) }
@@ -366,13 +369,13 @@ fn Outlook.needs_after(self, plan: Plan, adder: Modifier?, assumed: [Change]) ->
       }
 
       loose = loose_foods(@kitchen, route).filter(food => @reaches(adder, food))
-      need = plan.cures(loose, equipment)
+      need = plan.cures(loose, fault)
       proof diet.remains_unless_cut(@kitchen, top, cut, route)
-      prove every change in assumed { not change.cures(loose, equipment) }
+      prove every change in assumed { not change.cures(loose, fault) }
       prove every goal: Order {
         if @leads_to(plan, goal) and @diet.is_clean(@kitchen, goal, adder) {
           not diet.is_served(@kitchen, goal, adder, route)
-            or (equipment is some(shared) and goal.skips(shared))
+            or (fault is :cooked_on(shared) and goal.skips(shared))
         }
       }
 
@@ -381,7 +384,7 @@ fn Outlook.needs_after(self, plan: Plan, adder: Modifier?, assumed: [Change]) ->
           meets(still_to_make(@order, plan.made, goal), need)
         }
       } by {
-        cure_is_still_to_make(self, plan, assumed, loose, equipment, need, goal)
+        cure_is_still_to_make(self, plan, assumed, loose, fault, need, goal)
       }
 
       needs.push(need)
@@ -391,16 +394,16 @@ fn Outlook.needs_after(self, plan: Plan, adder: Modifier?, assumed: [Change]) ->
   needs
 }
 
-// The open changes that skip this equipment, or take off one of these foods. A skip mends every
-// route at once, so it's tried first: until it's ruled out, the other routes can't be counted.
-fn Plan.cures(self, foods: [Text], equipment: Text?) -> Need {
+// The open changes that skip a fault's equipment, or take off one of these foods. A skip mends
+// every route at once, so it's tried first: until it's ruled out, the others can't be counted.
+fn Plan.cures(self, foods: [Text], fault: Fault) -> Need {
   claim every change in @open {
-    if change.cures(foods, equipment) { result.has(change) }
+    if change.cures(foods, fault) { result.has(change) }
   }
 
   var skips = List<Change>(), removals = List<Change>()
   for change in @open {
-    if equipment is not none and change.skips == equipment {
+    if fault is :cooked_on(shared) and change.skips == shared {
       skips.push(change)
     } else if change.removes is some(food) and foods.has(food) {
       removals.push(change)
@@ -416,17 +419,16 @@ fn Outlook.reaches(self, adder: Modifier?, food: Text) -> Bool {
   not @in_dish.has(food) and modifier.removes != food
 }
 
-// What's wrong with leaving a portion in the helping: each piece of equipment that would have to be
-// skipped, or none for a fault that a clean pan can't mend.
+// What's wrong with leaving a portion in the helping. If it must come off, that's all that counts.
 fn Outlook.faults(
   self,
   plan: Plan,
   adder: Modifier?,
   skipped: [Text],
   portion: Portion,
-) -> List<Text?> {
+) -> List<Fault> {
   claim every fault in result {
-    if fault is some(shared) { not skipped.has(shared) }
+    if fault is :cooked_on(shared) { not skipped.has(shared) }
   }
 
   claim every goal: Order, route: plate.Route {
@@ -434,19 +436,20 @@ fn Outlook.faults(
       if @leads_to(plan, goal) and ends_at(@kitchen, route, portion) {
         @diet.is_broken_by(@kitchen, goal, route)
           or diet.is_refused(goal, adder, portion.food)
-          or (fault is some(shared) and goal.skips(shared))
+          or (fault is :cooked_on(shared) and goal.skips(shared))
       }
     }
   }
 
-  var faults = List<Text?>()
+  var faults = List<Fault>()
   for source in hazards.sources_of(@kitchen, skipped, portion, []) {
     if not @diet.rules_out(source.hazard) { continue }
-    if source.equipment is none or not portion.is_cooked_to_order(@kitchen) { return [none] }
-    faults.push_unique(source.equipment)
+    equipment = source.equipment else return [:must_come_off]
+    if not portion.is_cooked_to_order(@kitchen) { return [:must_come_off] }
+    faults.push_unique(:cooked_on(equipment))
   }
 
-  if @is_refused(plan, adder, portion.food) { [none] } else { faults }
+  if @is_refused(plan, adder, portion.food) { [:must_come_off] } else { faults }
 }
 
 // Whether a food would get a CAN'T REMOVE line if it were left in the helping.

@@ -53,8 +53,8 @@ spec fn Hurdle.is_cleared(self, changes: [Change], goal: Order) -> Bool {
   }
 }
 
-spec fn Change.cures(self, foods: [Text], equipment: Text?) -> Bool {
-  (@removes is some(food) and foods.has(food)) or (equipment is not none and @skips == equipment)
+spec fn Change.cures(self, foods: [Text], fault: Fault) -> Bool {
+  (@removes is some(food) and foods.has(food)) or (fault is :cooked_on(shared) and @skips == shared)
 }
 
 spec fn ends_at(kitchen: Kitchen, route: [Text], portion: Portion) -> Bool {
@@ -115,21 +115,21 @@ proof fn cure_is_still_to_make(
   plan: Plan,
   assumed: [Change],
   foods: [Text],
-  equipment: Text?,
+  fault: Fault,
   need: [Change],
   goal: Order,
 ) {
   require outlook.leads_to(plan, goal), outlook.covers(plan, assumed)
-  require every change in assumed { not change.cures(foods, equipment) }
-  require any modifier in goal.modifiers { Change.of(modifier).cures(foods, equipment) }
+  require every change in assumed { not change.cures(foods, fault) }
+  require any modifier in goal.modifiers { Change.of(modifier).cures(foods, fault) }
   require every change in plan.open {
-    if change.cures(foods, equipment) { need.has(change) }
+    if change.cures(foods, fault) { need.has(change) }
   }
 
   claim meets(still_to_make(outlook.order, plan.made, goal), need)
 
   prove every modifier in goal.modifiers {
-    if Change.of(modifier).cures(foods, equipment) {
+    if Change.of(modifier).cures(foods, fault) {
       still_to_make(outlook.order, plan.made, goal).has(Change.of(modifier))
     }
   }
