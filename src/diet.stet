@@ -25,16 +25,17 @@ pub fn Diet.allows_modifiers(self, order: Order) -> Bool {
   @allows_doubt or order.modifiers.all(modifier => modifier.is_described())
 }
 
-// Here and in outlook.stet, `adder` stands for a helping: what that modifier adds, or with none,
-// the dish.
-pub spec fn top_food(order: Order, adder: Modifier?) -> Text? {
-  modifier = adder else return order.dish
+// Which of an order's helpings is meant: the dish, or what this modifier adds.
+pub type Origin = dish | added_by(Modifier)
+
+pub spec fn top_food(order: Order, origin: Origin) -> Text? {
+  :added_by(modifier) = origin else return order.dish
   modifier.adds
 }
 
 // Whether a removal of this food applies to the helping.
-pub spec fn reaches(kitchen: Kitchen, order: Order, adder: Modifier?, food: Text) -> Bool {
-  modifier = adder else return true
+pub spec fn reaches(kitchen: Kitchen, order: Order, origin: Origin, food: Text) -> Bool {
+  :added_by(modifier) = origin else return true
   not order.dish_has(kitchen, food) and modifier.removes != food
 }
 
@@ -45,13 +46,13 @@ pub spec fn is_loose(kitchen: Kitchen, route: [Text], food: Text) -> Bool {
   }
 }
 
-pub spec fn is_served(kitchen: Kitchen, order: Order, adder: Modifier?, route: [Text]) -> Bool {
-  top_food(order, adder) is some(top)
+pub spec fn is_served(kitchen: Kitchen, order: Order, origin: Origin, route: [Text]) -> Bool {
+  top_food(order, origin) is some(top)
     and plate.remains(kitchen, top, [], route)
     and every food: Text {
       not (is_loose(kitchen, route, food)
         and order.removes(food)
-        and reaches(kitchen, order, adder, food))
+        and reaches(kitchen, order, origin, food))
     }
 }
 
@@ -67,24 +68,24 @@ pub spec fn Diet.is_broken_by(self, kitchen: Kitchen, order: Order, route: [Text
 }
 
 // Whether this food would get a CAN'T REMOVE line if it were left in the helping.
-pub spec fn is_refused(order: Order, adder: Modifier?, food: Text) -> Bool {
+pub spec fn is_refused(order: Order, origin: Origin, food: Text) -> Bool {
   any modifier in order.modifiers {
-    modifier.removes == food and not (adder is some(other) and other.adds == modifier.adds)
+    modifier.removes == food and not (origin is :added_by(other) and other.adds == modifier.adds)
   }
 }
 
-pub spec fn Diet.is_clean(self, kitchen: Kitchen, order: Order, adder: Modifier?) -> Bool {
+pub spec fn Diet.is_clean(self, kitchen: Kitchen, order: Order, origin: Origin) -> Bool {
   every route: Route {
-    if is_served(kitchen, order, adder, route) {
+    if is_served(kitchen, order, origin, route) {
       not @is_broken_by(kitchen, order, route)
-        and not is_refused(order, adder, route[route.size - 1])
+        and not is_refused(order, origin, route[route.size - 1])
     }
   }
 }
 
 pub spec fn Diet.is_all_clean(self, kitchen: Kitchen, order: Order) -> Bool {
-  @is_clean(kitchen, order, none)
-    and every modifier in order.modifiers { @is_clean(kitchen, order, modifier) }
+  @is_clean(kitchen, order, :dish)
+    and every modifier in order.modifiers { @is_clean(kitchen, order, :added_by(modifier)) }
 }
 
 pub spec fn Diet.is_kept_by(self, kitchen: Kitchen, order: Order) -> Bool {

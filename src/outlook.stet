@@ -3,7 +3,7 @@
 // It asks which changes would have to be made, and not which modifiers would be used, so several
 // choices for one food don't multiply the work. It only tries those one by one if each of them adds
 // something wrong. It may be too hopeful, but it's never too gloomy.
-import ./diet { Diet }
+import ./diet { Diet, Origin }
 import ./hazards
 import ./kitchen { Kitchen }
 import ./order { Order }
@@ -277,9 +277,9 @@ fn Outlook.needs(self, plan: Plan) -> List<Need> {
     }
   }
 
-  @needs_in(plan, none)
-    + @order.modifiers.flat_map(modifier => @needs_in(plan, modifier))
-    + plan.chosen.flat_map(modifier => @needs_in(plan, modifier))
+  @needs_in(plan, :dish)
+    + @order.modifiers.flat_map(modifier => @needs_in(plan, :added_by(modifier)))
+    + plan.chosen.flat_map(modifier => @needs_in(plan, :added_by(modifier)))
 }
 
 // If every modifier that makes a change adds something wrong, one of those has to be put right.
@@ -310,7 +310,7 @@ fn Outlook.choice(self, plan: Plan, change: Change, certain: [Need], spare: Size
     }
 
     if not change.is_made_by(modifier) { continue }
-    needs = @needs_in(plan, modifier)
+    needs = @needs_in(plan, :added_by(modifier))
 
     // A modifier with no needs adds nothing wrong, so there's no choice to be made yet.
     smallest = needs.min_by(one => one.size) else return none
@@ -322,10 +322,10 @@ fn Outlook.choice(self, plan: Plan, change: Change, certain: [Need], spare: Size
   Choice { modifiers, need: Set.of(need).into_list() }
 }
 
-// The needs of what `adder` adds, or with none, of the dish.
-fn Outlook.needs_in(self, plan: Plan, adder: Modifier?) -> List<Need> {
+// The needs of one helping.
+fn Outlook.needs_in(self, plan: Plan, origin: Origin) -> List<Need> {
   claim every goal: Order {
-    if @leads_to(plan, goal) and @diet.is_clean(@kitchen, goal, adder) {
+    if @leads_to(plan, goal) and @diet.is_clean(@kitchen, goal, origin) {
       every need in result { meets(still_to_make(@order, plan.made, goal), need) }
     }
   }
@@ -334,7 +334,7 @@ fn Outlook.needs_in(self, plan: Plan, adder: Modifier?) -> List<Need> {
 
   // Recipes can share a food, and a pass sees only one route to it. So meet those, and look again.
   loop {
-    found = @needs_after(plan, adder, assumed)
+    found = @needs_after(plan, origin, assumed)
     needs.extend(found)
     if found.all(need => need.is_empty()) { return needs }
     for need in found { assumed.extend(need) }
@@ -342,45 +342,45 @@ fn Outlook.needs_in(self, plan: Plan, adder: Modifier?) -> List<Need> {
 }
 
 // The needs on the shortest route to each food that's left, once the `assumed` changes are made.
-fn Outlook.needs_after(self, plan: Plan, adder: Modifier?, assumed: [Change]) -> List<Need> {
+fn Outlook.needs_after(self, plan: Plan, origin: Origin, assumed: [Change]) -> List<Need> {
   proved require @covers(plan, assumed)
   claim every goal: Order {
-    if @leads_to(plan, goal) and @diet.is_clean(@kitchen, goal, adder) {
+    if @leads_to(plan, goal) and @diet.is_clean(@kitchen, goal, origin) {
       every need in result { meets(still_to_make(@order, plan.made, goal), need) }
     }
   }
 
-  top = (if adder is some(modifier) { modifier.adds } else { @order.dish }) else return []
-  cut = assumed.filter_map(change => change.removes).filter(food => @reaches(adder, food))
+  top = (if origin is :added_by(modifier) { modifier.adds } else { @order.dish }) else return []
+  cut = assumed.filter_map(change => change.removes).filter(food => @reaches(origin, food))
   skipped = assumed.filter_map(change => change.skips)
   var needs = List<Need>()
   for portion, route in plate.what_is_left(@kitchen, top, cut) {
     invariant every goal: Order {
-      if @leads_to(plan, goal) and @diet.is_clean(@kitchen, goal, adder) {
+      if @leads_to(plan, goal) and @diet.is_clean(@kitchen, goal, origin) {
         every one in needs { meets(still_to_make(@order, plan.made, goal), one) }
       }
     }
 
-    for fault in @faults(plan, adder, skipped, portion) {
+    for fault in @faults(plan, origin, skipped, portion) {
       invariant every goal: Order {
-        if @leads_to(plan, goal) and @diet.is_clean(@kitchen, goal, adder) {
+        if @leads_to(plan, goal) and @diet.is_clean(@kitchen, goal, origin) {
           every one in needs { meets(still_to_make(@order, plan.made, goal), one) }
         }
       }
 
-      loose = loose_foods(@kitchen, route).filter(food => @reaches(adder, food))
+      loose = loose_foods(@kitchen, route).filter(food => @reaches(origin, food))
       need = plan.cures(loose, fault)
       proof diet.remains_unless_cut(@kitchen, top, cut, route)
       prove every change in assumed { not change.cures(loose, fault) }
       prove every goal: Order {
-        if @leads_to(plan, goal) and @diet.is_clean(@kitchen, goal, adder) {
-          not diet.is_served(@kitchen, goal, adder, route)
+        if @leads_to(plan, goal) and @diet.is_clean(@kitchen, goal, origin) {
+          not diet.is_served(@kitchen, goal, origin, route)
             or (fault is :cooked_on(shared) and goal.skips(shared))
         }
       }
 
       prove every goal: Order {
-        if @leads_to(plan, goal) and @diet.is_clean(@kitchen, goal, adder) {
+        if @leads_to(plan, goal) and @diet.is_clean(@kitchen, goal, origin) {
           meets(still_to_make(@order, plan.made, goal), need)
         }
       } by {
@@ -414,8 +414,8 @@ fn Plan.cures(self, foods: [Text], fault: Fault) -> Need {
 }
 
 // Whether a removal of this food applies to the helping, as in `Order.helpings`.
-fn Outlook.reaches(self, adder: Modifier?, food: Text) -> Bool {
-  modifier = adder else return true
+fn Outlook.reaches(self, origin: Origin, food: Text) -> Bool {
+  :added_by(modifier) = origin else return true
   not @in_dish.has(food) and modifier.removes != food
 }
 
@@ -423,7 +423,7 @@ fn Outlook.reaches(self, adder: Modifier?, food: Text) -> Bool {
 fn Outlook.faults(
   self,
   plan: Plan,
-  adder: Modifier?,
+  origin: Origin,
   skipped: [Text],
   portion: Portion,
 ) -> List<Fault> {
@@ -435,7 +435,7 @@ fn Outlook.faults(
     every fault in result {
       if @leads_to(plan, goal) and ends_at(@kitchen, route, portion) {
         @diet.is_broken_by(@kitchen, goal, route)
-          or diet.is_refused(goal, adder, portion.food)
+          or diet.is_refused(goal, origin, portion.food)
           or (fault is :cooked_on(shared) and goal.skips(shared))
       }
     }
@@ -449,23 +449,23 @@ fn Outlook.faults(
     faults.push_unique(:cooked_on(equipment))
   }
 
-  if @is_refused(plan, adder, portion.food) { [:must_come_off] } else { faults }
+  if @is_refused(plan, origin, portion.food) { [:must_come_off] } else { faults }
 }
 
 // Whether a food would get a CAN'T REMOVE line if it were left in the helping.
-fn Outlook.is_refused(self, plan: Plan, adder: Modifier?, food: Text) -> Bool {
+fn Outlook.is_refused(self, plan: Plan, origin: Origin, food: Text) -> Bool {
   claim every goal: Order {
-    if result and @leads_to(plan, goal) { diet.is_refused(goal, adder, food) }
+    if result and @leads_to(plan, goal) { diet.is_refused(goal, origin, food) }
   }
 
-  @order.modifiers.any(modifier => modifier.removes == food and not is_own(modifier, adder))
+  @order.modifiers.any(modifier => modifier.removes == food and not is_own(modifier, origin))
     or (plan.made.any(change => change.removes == food)
-      and not @offered.any(modifier => modifier.removes == food and is_own(modifier, adder)))
+      and not @offered.any(modifier => modifier.removes == food and is_own(modifier, origin)))
 }
 
 // Whether the helping is this modifier's substitute, which may keep the food that it replaces.
-fn is_own(modifier: Modifier, adder: Modifier?) -> Bool {
-  adder is some(other) and other.adds == modifier.adds
+fn is_own(modifier: Modifier, origin: Origin) -> Bool {
+  origin is :added_by(other) and other.adds == modifier.adds
 }
 
 // The foods on a route that can be taken off: all but its first, down to any premade recipe.

@@ -15,13 +15,13 @@ pub proof fn remains_unless_cut(kitchen: Kitchen, top: Text, removed: [Text], ro
 pub spec fn is_helping_of(
   kitchen: Kitchen,
   order: Order,
-  adder: Modifier?,
+  origin: Origin,
   helping: Helping,
 ) -> Bool {
-  top_food(order, adder) == helping.food
+  top_food(order, origin) == helping.food
     and (every shared: Text { helping.skipped.has(shared) == order.skips(shared) })
     and every food: Text {
-      helping.removed.has(food) == (order.removes(food) and reaches(kitchen, order, adder, food))
+      helping.removed.has(food) == (order.removes(food) and reaches(kitchen, order, origin, food))
     }
 }
 
@@ -42,26 +42,20 @@ spec fn Diet.allows_helping(
     }
 }
 
-proof fn one_helping(
-  diet: Diet,
-  kitchen: Kitchen,
-  order: Order,
-  adder: Modifier?,
-  helping: Helping,
-) {
-  require is_helping_of(kitchen, order, adder, helping)
-  claim diet.is_clean(kitchen, order, adder)
-    == diet.allows_helping(kitchen, order, helping, adder is none)
+proof fn one_helping(diet: Diet, kitchen: Kitchen, order: Order, origin: Origin, helping: Helping) {
+  require is_helping_of(kitchen, order, origin, helping)
+  claim diet.is_clean(kitchen, order, origin)
+    == diet.allows_helping(kitchen, order, helping, origin is :dish)
 
   prove every route: Route {
-    is_served(kitchen, order, adder, route)
+    is_served(kitchen, order, origin, route)
       == plate.remains(kitchen, helping.food, helping.removed, route)
   } by {
     remains_unless_cut(kitchen, helping.food, helping.removed, route)
   }
 
   prove every route: Route {
-    if is_served(kitchen, order, adder, route) and diet.is_broken_by(kitchen, order, route) {
+    if is_served(kitchen, order, origin, route) and diet.is_broken_by(kitchen, order, route) {
       any source: Source {
         hazards.is_in(kitchen, helping, Source { ..source, route })
           and diet.rules_out(source.hazard)
@@ -75,16 +69,16 @@ proof fn every_helping(diet: Diet, kitchen: Kitchen, order: Order, helpings: [He
   claim diet.is_all_clean(kitchen, order)
     == every at, helping in helpings { diet.allows_helping(kitchen, order, helping, at == 0) }
 
-  one_helping(diet, kitchen, order, none, helpings[0])
+  one_helping(diet, kitchen, order, :dish, helpings[0])
   prove every modifier in order.modifiers {
     every helping in helpings[1..] {
       if order.is_addition(kitchen, modifier, helping) {
-        diet.is_clean(kitchen, order, modifier)
+        diet.is_clean(kitchen, order, :added_by(modifier))
           == diet.allows_helping(kitchen, order, helping, false)
       }
     }
   } by {
-    one_helping(diet, kitchen, order, modifier, helping)
+    one_helping(diet, kitchen, order, :added_by(modifier), helping)
   }
 }
 
