@@ -264,7 +264,9 @@ fn Outlook.hurdles(self, plan: Plan, spare: Size) -> List<Hurdle> {
     }
   }
 
-  var hurdles = certain.map(need => Hurdle.meet(need)) + choices.map(one => Hurdle.choose(one))
+  var hurdles = List<Hurdle>()
+  for need in take certain { hurdles.push(:meet(need)) }
+  for choice in take choices { hurdles.push(:choose(choice)) }
   hurdles.sort_by(hurdle => hurdle.need().size)
   hurdles
 }
