@@ -2,11 +2,8 @@
 """Times `avoid` in the built program, $PROGRAM, on menus of 100 dishes with 40 modifiers each."""
 
 import itertools
-import json
-import os
-import subprocess
-import time
-from pathlib import Path
+
+import program
 
 DISHES = [f"dish {number}" for number in range(100)]
 
@@ -112,17 +109,8 @@ class Menu:
         menu = {"flags": [], "modifiers": self.modifiers, "dishes": dict.fromkeys(DISHES, dish)}
         foods = self.foods | dict.fromkeys(DISHES, recipe)
         kitchen = {"allergens": ["milk"], "foods": foods, "equipment": self.equipment}
-        Path("menu.json").write_text(json.dumps(menu))
-        Path("kitchen.json").write_text(json.dumps(kitchen))
 
-        # The limit leaves room for a slow machine. Trying every choice would take hours.
-        arguments = "avoid milk --most 8 --menu menu.json --kitchen kitchen.json".split()
-        start = time.monotonic()
-        done = subprocess.run([os.environ["PROGRAM"], *arguments], capture_output=True, text=True, timeout=20)
-        print(f"{time.monotonic() - start:.1f} s: {name}", flush=True)
-
-        assert (done.returncode, done.stderr) == (0 if answer == "yes" else 1, ""), done
-        titles = [line for line in done.stdout.splitlines()[:-1] if not line.startswith(" ")]
+        titles = program.time_avoid(name, menu, kitchen)
         answers = [(title.split(": ")[1], title.count(" + ")) for title in titles]
         assert answers == [(answer, modifier_count)] * len(DISHES), (name, titles[0])
 

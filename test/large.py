@@ -1,21 +1,12 @@
 #!/usr/bin/env python3
 """Runs the built program, $PROGRAM, on a very large menu and on a very deep recipe."""
 
-import json
-import os
-import subprocess
-import time
-from pathlib import Path
+import program
 
 
 def run(dishes, modifiers, foods, *arguments):
     menu = {"flags": ["milk"], "modifiers": modifiers, "dishes": dishes}
-    Path("menu.json").write_text(json.dumps(menu))
-    Path("kitchen.json").write_text(json.dumps({"allergens": ["milk"], "foods": foods}))
-    command = [os.environ["PROGRAM"], *arguments, "--menu", "menu.json", "--kitchen", "kitchen.json"]
-    done = subprocess.run(command, capture_output=True, text=True, timeout=300)
-    assert done.stderr == "", done.stderr
-    return done.returncode, done.stdout.splitlines()
+    return program.run(menu, {"allergens": ["milk"], "foods": foods}, *arguments)
 
 
 def large_menu(dish_count=100, topping_count=30):
@@ -27,7 +18,7 @@ def large_menu(dish_count=100, topping_count=30):
     foods["sauce"] = {"premade": True, "parts": toppings[:3]}
     foods |= {name: {"premade": False, "parts": [*toppings, "sauce"]} for name in dishes}
 
-    code, lines = run(dishes, modifiers, foods, "compare")
+    code, lines, _ = run(dishes, modifiers, foods, "compare")
     modified = dish_count * topping_count * (topping_count + 1) // 2
     assert code == 1
     assert lines[-5:-3] == [
@@ -42,10 +33,9 @@ def seconds_per_order(dish_count, modifier_count):
     foods = {name: {"allergens": []} for name in [*dishes, "salt"]}
     orders = dish_count * (1 + modifier_count * (modifier_count + 1) // 2)
 
-    start = time.monotonic()
-    code, lines = run(dishes, modifiers, foods, "compare", "--differences")
+    code, lines, seconds = run(dishes, modifiers, foods, "compare", "--differences")
     assert (code, lines[0]) == (0, f"{orders:,} orders compared")
-    return (time.monotonic() - start) / orders
+    return seconds / orders
 
 
 def many_modifiers():
@@ -63,7 +53,7 @@ def deep_recipe(depth=1000):
             foods[f"{side}{level}"] = {"premade": False, "parts": [f"a{level + 1}", f"b{level + 1}"]}
     modifiers = {"NO": {"label": "no a", "remove": f"a{depth}", "minus": ["milk"]}}
 
-    code, lines = run({"a0": {"flags": ["milk"], "modifiers": ["NO"]}}, modifiers, foods, "order", "a0", "NO")
+    code, lines, _ = run({"a0": {"flags": ["milk"], "modifiers": ["NO"]}}, modifiers, foods, "order", "a0", "NO")
     route = " > ".join([*(f"a{level}" for level in range(depth)), f"b{depth}"])
     assert code == 0
     assert lines[2:5] == ["  new: milk", "  milk: WRONGLY REMOVED by the old routine", f"    from {route}"]

@@ -2,12 +2,9 @@
 """Times `avoid` in the built program, $PROGRAM, where substitutes need toppings left off."""
 
 import itertools
-import json
-import os
 import random
-import subprocess
-import time
-from pathlib import Path
+
+import program
 
 ALLERGENS = ["egg", "gluten", "milk", "sesame", "soy"]
 
@@ -60,20 +57,8 @@ class SaladBar:
 
     def check(self, name):
         menu = {"flags": [], "modifiers": self.modifiers, "dishes": self.dishes}
-        Path("menu.json").write_text(json.dumps(menu))
-        Path("kitchen.json").write_text(json.dumps({"allergens": ALLERGENS, "foods": self.foods}))
-
-        # The limit leaves room for a slow machine.
-        options = "--most 8 --menu menu.json --kitchen kitchen.json".split()
-        command = [os.environ["PROGRAM"], "avoid", *ALLERGENS, *options]
-        start = time.monotonic()
-        done = subprocess.run(command, capture_output=True, text=True, timeout=20)
-        yeses = sum(answer.endswith(": yes") for answer in self.answers)
-        print(f"{time.monotonic() - start:.1f} s: {name} ({yeses} yes)", flush=True)
-
-        assert (done.returncode, done.stderr) == (0 if yeses else 1, ""), done
-        titles = [line for line in done.stdout.splitlines()[:-1] if not line.startswith(" ")]
-        assert titles == self.answers, name
+        kitchen = {"allergens": ALLERGENS, "foods": self.foods}
+        assert program.time_avoid(name, menu, kitchen) == self.answers, name
 
 
 def toast_or_salad(name, size=8, parts=0, dishes_differ=False):
