@@ -18,8 +18,6 @@
 ### Modifiers
 - What a modifier adds is always served, even if another modifier removes it, or if the food that it replaces isn't there or can't come off.
 - Removing a recipe's parts doesn't remove the recipe, so the equipment that it's cooked on still counts.
-- A `skip` that can't reach a premade food gets no line, and doesn't change the exit code.
-- Equipment carries only what the kitchen file declares for it. Nothing is inferred from the other dishes that use it.
 
 ### The reports of `order` and `compare`
 - A source is shown by its shortest route: once if it's loose, and once for each outermost premade recipe that holds it.
@@ -33,7 +31,6 @@
 
 ### The answers of `avoid`
 - A CAN'T REMOVE line rules an order out even if its food has none of the guest's allergens. A "finds no" line doesn't, and `avoid` never prints one.
-- A "no" says nothing of missing information, even if the starting order is incomplete.
 - `avoid` names allergens as the kitchen spells them, and in `order`'s sequence, however they were keyed in.
 - If several of a guest's allergens are on the menu and on nothing in the kitchen, the refusal names the first in that sequence.
 - The counts on `avoid`'s last line have no commas in them, since commas separate them.
