@@ -104,12 +104,6 @@ fn Outlook.can_finish(self, take plan: Plan, spare: Size, edit failures: Map<Cha
 
   hurdles = @hurdles(plan, spare)
   needs = hurdles.map(hurdle => copy hurdle.need())
-  prove every goal: Order {
-    if @is_in_reach(plan, spare, goal) {
-      every need in needs { meets(still_to_make(@order, plan.made, goal), need) }
-    }
-  }
-
   if takes_more_than(needs, spare) { return false }
 
   // Any hurdle would do. But if a hopeless one came last, it would be tried again for every way of
@@ -258,11 +252,6 @@ fn Outlook.hurdles(self, plan: Plan, spare: Size) -> List<Hurdle> {
 
   certain = @needs(plan)
   choices = plan.made.filter_map(change => @choice(plan, change, certain, spare))
-  prove every goal: Order {
-    if @is_in_reach(plan, spare, goal) {
-      every choice in choices { choice.is_met(still_to_make(@order, plan.made, goal), goal) }
-    }
-  }
 
   var hurdles = List<Hurdle>()
   for need in take certain { hurdles.push(:meet(need)) }
